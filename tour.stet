@@ -1,0 +1,1 @@
+// Walks a sightseeing group along a route, one second at a time.
