@@ -1,0 +1,99 @@
+// The streets that a tour goes through. The game keeps the map, so a route here is just a line, and
+// a place is a distance along it.
+
+// Once around the Earth, in centimeters. The bound keeps sums of distances from overflowing.
+const max_distance = 4_000_000_000
+
+// Centimeters from the start of the route.
+pub type Place = Int where 0 <= it <= max_distance
+
+// A length in centimeters.
+pub type Length = Int where 1 <= it <= max_distance
+
+// Centimeters per second.
+pub type Pace = Int where 1 <= it <= max_distance
+
+// A span of time, up to a day.
+pub type Seconds = Int where 1 <= it <= 86_400
+
+// A pedestrian light, which is green and then red, over and over.
+pub data Light {
+  green: Seconds,
+  red: Seconds,
+  // How many seconds into its cycle the light is when the tour begins.
+  offset: u32 = 0,
+}
+
+// What's underfoot. A crossing's light stands at its start.
+pub type Ground = level | stairs | crossing(Light)
+
+// A part of the route that's the same all along.
+pub data Stretch { length: Length, ground: Ground = :level }
+
+// Why a route was refused.
+pub type BadRoute = empty | too_long
+
+pub BadRoute is Shown {
+  fn text(self) -> Text {
+    match self {
+      :empty => "the route has no stretches"
+      :too_long => "the route is longer than 40,000 km"
+    }
+  }
+}
+
+// A stretch, and where it lies on the route.
+pub data Leg { start: Place, end: Place, stretch: Stretch }
+
+pub type Route { pub readonly legs: List<Leg>, pub readonly length: Place }
+  claim every leg in @legs { leg.start < leg.end <= @length }
+  claim every i in 0..@legs.size, j in 0..i { @legs[j].end <= @legs[i].start }
+  claim every i, leg in @legs {
+    leg.start == if i == 0 { 0 } else { @legs[i - 1].end }
+  }
+
+pub fn Route.new(stretches: [Stretch]) -> Route fails BadRoute {
+  // The stretches are laid end to end, in the order given.
+  claim if succeeds {
+    result.legs.size == stretches.size and every i, leg in result.legs {
+      leg.stretch == stretches[i] and leg.end == leg.start + leg.stretch.length
+    }
+  }
+
+  if stretches.is_empty() { fail :empty }
+
+  var legs = List<Leg>(), start: Place = 0
+  for stretch in stretches {
+    end = Place.of(start + stretch.length) else fail :too_long
+    legs.push(Leg { start, end, stretch })
+    start = end
+  }
+
+  Route { legs, length: start }
+}
+
+pub fn Leg.is_red(self, time: Size) -> Bool {
+  :crossing(light) = @stretch.ground else return false
+  (time + light.offset) % (light.green + light.red) >= light.green
+}
+
+// Returns the leg that someone at `place` would walk on next, or none at the end of the route.
+pub fn Route.leg_ahead(self, place: Place) -> read Leg? {
+  @legs.first_where(leg => place < leg.end)
+}
+
+// Returns where one second's walk leads. A step ends where its stretch does, so that nobody can
+// stride past a light.
+pub fn Route.stride(self, from: Place, pace: Pace, stair_pace: Pace, time: Size) -> Place {
+  claim from <= result <= from + max(pace, stair_pace)
+  claim @obeys_lights(from, result, time)
+
+  leg = @leg_ahead(from) else return from
+  if from == leg.start and leg.is_red(time) { return from }
+  min(from + if leg.stretch.ground is :stairs { stair_pace } else { pace }, leg.end)
+}
+
+// Going from one place to the other doesn't enter a crossing whose light is red.
+pub spec fn Route.obeys_lights(self, from: Int, to: Int, time: Size) -> Bool {
+  every leg in @legs { not (from <= leg.start < to and leg.is_red(time)) }
+}
