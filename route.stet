@@ -28,7 +28,15 @@ pub data Light {
 pub type Ground = level | stairs | crossing(Light)
 
 // A part of the route that's the same all along.
-pub data Stretch { length: Length, ground: Ground = :level }
+pub data Stretch {
+  length: Length,
+  ground: Ground = :level,
+  // How far apart two people can be and still see each other, if any of this stretch is between
+  // them. It's short in a crowd or a winding lane.
+  sight: Length = 5000,
+  // Whether the route turns at the end, so that buildings hide one side from the other.
+  ends_in_corner: Bool = false,
+}
 
 // Why a route was refused.
 pub type BadRoute = empty | too_long
