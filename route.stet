@@ -94,6 +94,7 @@ pub fn Route.leg_ahead(self, place: Place) -> read Leg? {
 // stride past a light.
 pub fn Route.stride(self, from: Place, pace: Pace, stair_pace: Pace, time: Size) -> Place {
   claim from <= result <= from + max(pace, stair_pace)
+  claim if from <= @length { result <= @length }
   claim @obeys_lights(from, result, time)
 
   leg = @leg_ahead(from) else return from

@@ -2,7 +2,9 @@
 
 must only panic explicitly
 
+import ./group { Activity, Group, Guest, Leader }
 import ./route { BadRoute, Pace, Place, Route, Stretch }
+import ./sight { can_see, horizon }
 
 // What the trainee does for one second.
 pub type Choice = walk(Pace) | wait
@@ -10,27 +12,34 @@ pub type Choice = walk(Pace) | wait
 // What came of a choice.
 pub type Outcome = walked | held_at_light | at_end | waited
 
+// A guest, as the game draws them.
+pub data Figure { place: Place, activity: Activity, following: Leader? }
+
 // Everything that the game needs to draw the tour.
 pub data Scene {
   // Seconds since the tour began.
   time: Size,
   guide: Place,
+  guests: List<Figure>,
   // The crossings that can't be entered in the coming second, by their positions in the route.
   red_lights: List<Size>,
 }
 
 // A tour that's under way.
-pub type Tour { route: Route, time: Size = 0, guide: Place = 0 }
+pub type Tour { route: Route, group: Group, time: Size = 0 }
+  claim @group.guide <= @route.length
 
-// Begins a tour at the start of the route.
-export fn Tour.new(stretches: [Stretch]) -> Tour fails BadRoute {
-  Tour { route: Route.new(stretches) }
+// Begins a tour, with everyone at the start of the route.
+export fn Tour.new(stretches: [Stretch], guests: [Guest]) -> Tour fails BadRoute {
+  Tour { route: Route.new(stretches), group: Group.new(guests) }
 }
 
 // Plays one second.
 export fn Tour.step(edit self, choice: Choice) -> Outcome {
-  claim @route.obeys_lights(old @guide, @guide, old @time)
+  claim @route.obeys_lights(old @group.guide, @group.guide, old @time)
 
+  // The guests move first, so they notice that the guide has set off a second later.
+  @group.move_guests(@route, @time)
   outcome = match choice {
     :walk(pace) => @walk(pace)
     :wait => Outcome.waited
@@ -41,17 +50,37 @@ export fn Tour.step(edit self, choice: Choice) -> Outcome {
 }
 
 fn Tour.walk(edit self, pace: Pace) -> Outcome {
-  from = @guide
-  @guide = @route.stride(from, pace, pace.ceil_div(2), @time)
-  if @guide > from { :walked } else if from == @route.length { :at_end } else { :held_at_light }
+  from = @group.guide
+  to = @route.stride(from, pace, pace.ceil_div(2), @time)
+  @group.move_guide(to)
+  if to > from { :walked } else if from == @route.length { :at_end } else { :held_at_light }
+}
+
+// Returns the guests whom the guide can see now, in order. Counting takes no time.
+export fn Tour.head_count(self) -> List<Size> {
+  claim result == range_list(0, @group.walkers.size)
+    .filter(guest => { can_see(@route, @group.walkers[guest].place, @group.guide) })
+
+  var seen = List<Size>()
+  for guest, walker in @group.walkers {
+    if @group.guide <= horizon(@route, walker.place) { seen.push(guest) }
+  }
+
+  seen
 }
 
 // Returns where everyone is now.
 export fn Tour.scene(self) -> Scene {
+  guests = @group.walkers.map(walker => Figure {
+    place: walker.place,
+    activity: walker.activity,
+    following: @group.leader(@route, walker.place),
+  })
+
   var red_lights = List<Size>()
   for index, leg in @route.legs {
     if leg.is_red(@time) { red_lights.push(index) }
   }
 
-  Scene { time: @time, guide: @guide, red_lights }
+  Scene { time: @time, guide: @group.guide, guests, red_lights }
 }

@@ -1,17 +1,81 @@
 import ./route { Light }
 
-test "the guide waits for green, takes stairs at half pace and stops at the end" {
-  var tour = Tour.new([
-    Stretch { length: 100, ground: :crossing(Light { green: 5, red: 1, offset: 5 }) },
-    Stretch { length: 100, ground: :stairs },
-  ])
+fn Tour.keep_on(edit self, choice: Choice, seconds: Int) {
+  for _ in 0..seconds { _ = @step(choice) }
+}
 
-  expect tour.scene() == Scene { time: 0, guide: 0, red_lights: [0] }
+fn Tour.places(self) -> List<Int> { @scene().guests.map(guest => Int(guest.place)) }
+
+fn Tour.activities(self) -> List<Activity> { @scene().guests.map(guest => guest.activity) }
+
+test "the guide waits for green, takes stairs at half pace and stops at the end" {
+  var tour = Tour.new(
+    [
+      Stretch { length: 100, ground: :crossing(Light { green: 5, red: 1, offset: 5 }) },
+      Stretch { length: 100, ground: :stairs },
+    ],
+    [],
+  )
+
+  expect tour.scene() == Scene { time: 0, guide: 0, guests: [], red_lights: [0] }
   expect tour.step(:walk(120)) == :held_at_light
   expect tour.step(:walk(120)) == :walked and tour.scene().guide == 100
   expect tour.step(:wait) == :waited and tour.scene().guide == 100
   expect tour.step(:walk(120)) == :walked and tour.scene().guide == 160
   expect tour.step(:walk(120)) == :walked
-  expect tour.scene() == Scene { time: 5, guide: 200, red_lights: [] }
+  expect tour.scene() == Scene { time: 5, guide: 200, guests: [], red_lights: [] }
   expect tour.step(:walk(120)) == :at_end
+}
+
+test "guests walk at their own paces, and gather behind a guide who waits" {
+  var tour = Tour.new([Stretch { length: 5000 }], [Guest { pace: 200 }, Guest { pace: 50 }])
+  tour.keep_on(:walk(100), 10)
+  expect tour.places() == [820, 420] and tour.activities() == [:walking, :walking]
+
+  tour.keep_on(:wait, 11)
+  expect tour.places() == [920, 920] and tour.activities() == [:standing, :standing]
+}
+
+test "stairs slow each guest to their own pace for stairs" {
+  guests = [Guest { stair_pace: 70 }, Guest { stair_pace: 20 }]
+  var tour = Tour.new([Stretch { length: 5000, ground: :stairs }], guests)
+  tour.keep_on(:walk(400), 11)
+  expect tour.places() == [700, 200] and tour.activities() == [:on_stairs, :on_stairs]
+}
+
+test "a light that changes splits the group until it's green again" {
+  var tour = Tour.new(
+    [
+      Stretch { length: 500 },
+      Stretch { length: 1000, ground: :crossing(Light { green: 8, red: 20 }) },
+      Stretch { length: 500 },
+    ],
+    [Guest {}, Guest { pace: 50 }],
+  )
+
+  tour.keep_on(:walk(100), 28)
+  expect tour.places() == [1920, 500] and tour.activities() == [:standing, :at_red_light]
+
+  tour.keep_on(:wait, 1)
+  expect tour.places() == [1920, 550]
+}
+
+test "a guest who can't see the guide follows the furthest guest in sight" {
+  guests = [Guest { pace: 10 }, Guest { pace: 50 }, Guest { pace: 80 }, Guest { pace: 200 }]
+  var tour = Tour.new([Stretch { length: 9000, sight: 1000 }], guests)
+  tour.keep_on(:walk(200), 11)
+  expect tour.places() == [100, 500, 800, 1920]
+  expect tour.scene().guests.map(guest => guest.following)
+    == [some(:guest(2)), some(:guest(2)), none, some(:guide)]
+  expect tour.head_count() == [3]
+}
+
+test "a head count at a corner sees both streets, and one past it doesn't" {
+  stretches = [Stretch { length: 1000, ends_in_corner: true }, Stretch { length: 1000 }]
+  var tour = Tour.new(stretches, [Guest { pace: 10 }, Guest {}])
+  tour.keep_on(:walk(100), 11)
+  expect tour.head_count() == [0, 1]
+
+  tour.keep_on(:walk(1), 1)
+  expect tour.head_count() == [1]
 }

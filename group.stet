@@ -1,0 +1,110 @@
+// How the guests move. In each second they all act on where everyone was when it began, so nobody
+// reacts faster for coming earlier in the list.
+
+import ./route { Pace, Place, Route }
+import ./sight { can_see, horizon }
+
+// How many centimeters a guest keeps behind the person in front.
+const gap = 80
+
+// An invented guest.
+pub data Guest { pace: Pace = 130, stair_pace: Pace = 60 }
+
+// What a guest did in the last second.
+pub type Activity = standing | walking | on_stairs | at_red_light
+
+// Where a guest is, and what they're doing.
+pub data Walker { place: Place, activity: Activity }
+
+// Whom a guest follows. Guests are named by their positions in the list that the tour began with.
+pub type Leader = guide | guest(Size)
+
+pub type Group {
+  pub readonly guests: List<Guest>,
+  pub readonly walkers: List<Walker>,
+  pub readonly guide: Place,
+}
+  claim @walkers.size == @guests.size
+  // Nobody passes the guide.
+  claim every walker in @walkers { walker.place <= @guide }
+
+pub fn Group.new(guests: [Guest]) -> Group {
+  Group { guests, walkers: guests.map(_ => Walker { place: 0, activity: :standing }), guide: 0 }
+}
+
+pub fn Group.move_guide(edit self, to: Place) {
+  proved require to >= @guide
+
+  @guide = to
+}
+
+pub fn Group.move_guests(edit self, route: Route, time: Size) {
+  proved require @guide <= route.length
+
+  @walkers = List.filled_by(@walkers.size, index => @next_walker(route, index, time))
+}
+
+// Returns whom someone at `from` follows: the guide if in sight, or else the furthest guest ahead
+// who is.
+pub fn Group.leader(self, route: Route, from: Place) -> Leader? {
+  proved require from <= @guide <= route.length
+  claim (result == some(:guide)) == can_see(route, from, @guide)
+  claim (result is not none) == @offers_leader(route, from)
+  claim if result is some(:guest(index)) {
+    index < @walkers.size and can_follow(route, from, @walkers[index])
+  }
+
+  furthest = horizon(route, from)
+  if @guide <= furthest { return :guide }
+
+  var leader: Leader? = none, best = from
+  for index, walker in @walkers {
+    invariant match leader {
+      none => best == from
+        and every other in @walkers[..index] { not can_follow(route, from, other) }
+      some(:guest(at)) => at < index and best > from and can_follow(route, from, @walkers[at])
+      some(:guide) => false
+    }
+
+    if best < walker.place <= furthest { (leader, best) = (:guest(index), walker.place) }
+  }
+
+  leader
+}
+
+// Someone at `from` can see somebody to follow.
+pub spec fn Group.offers_leader(self, route: Route, from: Int) -> Bool {
+  can_see(route, from, @guide) or any other in @walkers { can_follow(route, from, other) }
+}
+
+spec fn can_follow(route: Route, from: Int, other: Walker) -> Bool {
+  other.place > from and can_see(route, from, other.place)
+}
+
+fn Group.next_walker(self, route: Route, index: Size, time: Size) -> Walker {
+  proved require index < @walkers.size and @guide <= route.length
+  claim result.place <= @guide
+
+  guest = @guests[index]
+  from = @walkers[index].place
+
+  // A guest who sees nobody carries on along the street, where the guide must be.
+  followed = if @leader(route, from) is some(:guest(other)) {
+    @walkers[other].place
+  } else {
+    @guide
+  }
+
+  stride = route.stride(from, guest.pace, guest.stair_pace, time)
+  place = max(from, min(stride, followed - gap))
+  Walker { place, activity: activity_of(route, from, place, time) }
+}
+
+fn activity_of(route: Route, from: Place, to: Place, time: Size) -> Activity {
+  leg = route.leg_ahead(from) else return :standing
+  if to > from {
+    return if leg.stretch.ground is :stairs { :on_stairs } else { :walking }
+  }
+
+  if from == leg.start and leg.is_red(time) { :at_red_light } else { :standing }
+}
