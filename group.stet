@@ -11,10 +11,19 @@ const gap = 80
 pub data Guest { pace: Pace = 130, stair_pace: Pace = 60 }
 
 // What a guest did in the last second.
-pub type Activity = standing | walking | on_stairs | at_red_light
+pub type Activity = standing | walking | on_stairs | at_red_light | lost(WrongTurn)
 
-// Where a guest is, and what they're doing.
+// Where and when a guest left the route.
+pub data WrongTurn {
+  // The position in the route of the stretch that ends in the junction.
+  stretch: Size,
+  time: Size,
+}
+
+// Where a guest is, and what they're doing. A lost guest's place is the junction that they left by.
 pub data Walker { place: Place, activity: Activity }
+
+pub fn Walker.is_lost(self) -> Bool { @activity is :lost(_) }
 
 // Whom a guest follows. Guests are named by their positions in the list that the tour began with.
 pub type Leader = guide | guest(Size)
@@ -40,6 +49,11 @@ pub fn Group.move_guide(edit self, to: Place) {
 
 pub fn Group.move_guests(edit self, route: Route, time: Size) {
   proved require @guide <= route.length
+  claim @guide == old @guide and identical(@guests, old @guests)
+  claim every index, next in @walkers {
+    (old self).is_lost_by_rule(route, index, next)
+      and (old self).is_fair_step(route, index, next, time)
+  }
 
   @walkers = List.filled_by(@walkers.size, index => @next_walker(route, index, time))
 }
@@ -66,7 +80,9 @@ pub fn Group.leader(self, route: Route, from: Place) -> Leader? {
       some(:guide) => false
     }
 
-    if best < walker.place <= furthest { (leader, best) = (:guest(index), walker.place) }
+    if not walker.is_lost() and best < walker.place <= furthest {
+      (leader, best) = (:guest(index), walker.place)
+    }
   }
 
   leader
@@ -78,22 +94,44 @@ pub spec fn Group.offers_leader(self, route: Route, from: Int) -> Bool {
 }
 
 spec fn can_follow(route: Route, from: Int, other: Walker) -> Bool {
-  other.place > from and can_see(route, from, other.place)
+  not other.is_lost() and other.place > from and can_see(route, from, other.place)
+}
+
+// A guest gets lost exactly when they're at a junction and can see nobody to follow, and then
+// stays as they are.
+pub spec fn Group.is_lost_by_rule(self, route: Route, index: Int, next: Walker) -> Bool {
+  now = @walkers[index]
+  if now.is_lost() { return next == now }
+  next.is_lost() == (route.has_junction(now.place) and not @offers_leader(route, now.place))
+    and (not next.is_lost() or next.place == now.place)
+}
+
+// A guest only goes forward, at no more than their own pace, and stops for lights and junctions.
+pub spec fn Group.is_fair_step(self, route: Route, index: Int, next: Walker, time: Size) -> Bool {
+  guest = @guests[index]
+  from = @walkers[index].place
+  from <= next.place <= from + max(guest.pace, guest.stair_pace)
+    and route.obeys_lights(from, next.place, time)
+    and route.skips_no_junction(from, next.place)
 }
 
 fn Group.next_walker(self, route: Route, index: Size, time: Size) -> Walker {
   proved require index < @walkers.size and @guide <= route.length
   claim result.place <= @guide
+  claim @is_lost_by_rule(route, index, result) and @is_fair_step(route, index, result, time)
 
   guest = @guests[index]
-  from = @walkers[index].place
+  walker = @walkers[index]
+  if walker.is_lost() { return walker }
 
-  // A guest who sees nobody carries on along the street, where the guide must be.
-  followed = if @leader(route, from) is some(:guest(other)) {
-    @walkers[other].place
-  } else {
-    @guide
+  from = walker.place
+  leader = @leader(route, from)
+  if leader is none and route.junction_at(from) is some(stretch) {
+    return Walker { place: from, activity: :lost(WrongTurn { stretch, time }) }
   }
+
+  // Between junctions there's only one way to go, so a guest who sees nobody carries on.
+  followed = if leader is some(:guest(other)) { @walkers[other].place } else { @guide }
 
   stride = route.stride(from, guest.pace, guest.stair_pace, time)
   place = max(from, min(stride, followed - gap))

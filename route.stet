@@ -36,6 +36,8 @@ pub data Stretch {
   sight: Length = 5000,
   // Whether the route turns at the end, so that buildings hide one side from the other.
   ends_in_corner: Bool = false,
+  // Whether another street leaves from the end, so that a guest could go the wrong way.
+  ends_in_junction: Bool = false,
 }
 
 // Why a route was refused.
@@ -90,12 +92,17 @@ pub fn Route.leg_ahead(self, place: Place) -> read Leg? {
   @legs.first_where(leg => place < leg.end)
 }
 
+// Returns the position of the stretch that ends in a junction at `place`, if there is one.
+pub fn Route.junction_at(self, place: Place) -> Size? {
+  @legs.find_where(leg => leg.stretch.ends_in_junction and leg.end == place)
+}
+
 // Returns where one second's walk leads. A step ends where its stretch does, so that nobody can
-// stride past a light.
+// stride past a light or a junction.
 pub fn Route.stride(self, from: Place, pace: Pace, stair_pace: Pace, time: Size) -> Place {
   claim from <= result <= from + max(pace, stair_pace)
   claim if from <= @length { result <= @length }
-  claim @obeys_lights(from, result, time)
+  claim @obeys_lights(from, result, time) and @skips_no_junction(from, result)
 
   leg = @leg_ahead(from) else return from
   if from == leg.start and leg.is_red(time) { return from }
@@ -105,4 +112,12 @@ pub fn Route.stride(self, from: Place, pace: Pace, stair_pace: Pace, time: Size)
 // Going from one place to the other doesn't enter a crossing whose light is red.
 pub spec fn Route.obeys_lights(self, from: Int, to: Int, time: Size) -> Bool {
   every leg in @legs { not (from <= leg.start < to and leg.is_red(time)) }
+}
+
+pub spec fn Route.skips_no_junction(self, from: Int, to: Int) -> Bool {
+  every leg in @legs { not (leg.stretch.ends_in_junction and from < leg.end < to) }
+}
+
+pub spec fn Route.has_junction(self, place: Int) -> Bool {
+  any leg in @legs { leg.stretch.ends_in_junction and leg.end == place }
 }

@@ -2,7 +2,7 @@
 
 must only panic explicitly
 
-import ./group { Activity, Group, Guest, Leader }
+import ./group { Activity, Group, Guest, Leader, WrongTurn }
 import ./route { BadRoute, Pace, Place, Route, Stretch }
 import ./sight { can_see, horizon }
 
@@ -25,6 +25,9 @@ pub data Scene {
   red_lights: List<Size>,
 }
 
+// A guest who has left the route.
+pub data LostGuest { guest: Size, turn: WrongTurn }
+
 // A tour that's under way.
 pub type Tour { route: Route, group: Group, time: Size = 0 }
   claim @group.guide <= @route.length
@@ -37,6 +40,14 @@ export fn Tour.new(stretches: [Stretch], guests: [Guest]) -> Tour fails BadRoute
 // Plays one second.
 export fn Tour.step(edit self, choice: Choice) -> Outcome {
   claim @route.obeys_lights(old @group.guide, @group.guide, old @time)
+  claim every guest, next in @group.walkers { (old @group).is_lost_by_rule(@route, guest, next) }
+
+  claim every guest, next in @group.walkers {
+    (old @group).is_fair_step(@route, guest, next, old @time)
+  }
+
+  // The guide never loses someone whom they've just counted.
+  claim every guest in (old self).head_count() { not @group.walkers[guest].is_lost() }
 
   // The guests move first, so they notice that the guide has set off a second later.
   @group.move_guests(@route, @time)
@@ -58,15 +69,30 @@ fn Tour.walk(edit self, pace: Pace) -> Outcome {
 
 // Returns the guests whom the guide can see now, in order. Counting takes no time.
 export fn Tour.head_count(self) -> List<Size> {
-  claim result == range_list(0, @group.walkers.size)
-    .filter(guest => { can_see(@route, @group.walkers[guest].place, @group.guide) })
+  claim result == range_list(0, @group.walkers.size).filter(guest => { @guide_sees(guest) })
 
   var seen = List<Size>()
   for guest, walker in @group.walkers {
-    if @group.guide <= horizon(@route, walker.place) { seen.push(guest) }
+    if not walker.is_lost() and @group.guide <= horizon(@route, walker.place) { seen.push(guest) }
   }
 
   seen
+}
+
+spec fn Tour.guide_sees(self, guest: Int) -> Bool {
+  walker = @group.walkers[guest]
+  not walker.is_lost() and can_see(@route, walker.place, @group.guide)
+}
+
+// Returns every wrong turn so far, earliest first.
+export fn Tour.wrong_turns(self) -> List<LostGuest> {
+  var lost = List<LostGuest>()
+  for guest, walker in @group.walkers {
+    if walker.activity is :lost(turn) { lost.push(LostGuest { guest, turn }) }
+  }
+
+  lost.sort_by(entry => entry.turn.time)
+  lost
 }
 
 // Returns where everyone is now.
@@ -74,7 +100,7 @@ export fn Tour.scene(self) -> Scene {
   guests = @group.walkers.map(walker => Figure {
     place: walker.place,
     activity: walker.activity,
-    following: @group.leader(@route, walker.place),
+    following: if walker.is_lost() { none } else { @group.leader(@route, walker.place) },
   })
 
   var red_lights = List<Size>()

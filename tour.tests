@@ -79,3 +79,44 @@ test "a head count at a corner sees both streets, and one past it doesn't" {
   tour.keep_on(:walk(1), 1)
   expect tour.head_count() == [1]
 }
+
+// A junction 10 m along, from which one can see 10 m up the next street.
+fn forked_route() -> List<Stretch> {
+  [Stretch { length: 1000, ends_in_junction: true }, Stretch { length: 9000, sight: 1000 }]
+}
+
+fn lost_at(guest: Size, stretch: Size, time: Size) -> LostGuest {
+  LostGuest { guest, turn: WrongTurn { stretch, time } }
+}
+
+test "a guest who sees nobody walks on, and only gets lost at the junction" {
+  var tour = Tour.new(forked_route(), [Guest { pace: 50 }, Guest { pace: 100 }])
+  tour.keep_on(:walk(500), 11)
+  expect tour.head_count() == [] and tour.wrong_turns() == []
+
+  tour.keep_on(:wait, 60)
+  expect tour.wrong_turns() == [lost_at(1, 0, 11), lost_at(0, 0, 22)]
+  expect tour.places() == [1000, 1000]
+}
+
+test "a guide who stays just in sight of a junction loses nobody" {
+  beyond = each(0, 1)
+  var tour = Tour.new(forked_route(), [Guest { pace: 50 }])
+  tour.keep_on(:walk(500), 3)
+  tour.keep_on(:walk(500 + beyond), 1)
+  tour.keep_on(:wait, 60)
+  expect tour.wrong_turns().size == beyond
+}
+
+test "a chain of guests leads the last one through, though the guide is long gone" {
+  var tour =
+    Tour.new(forked_route(), [Guest { pace: 70 }, Guest { pace: 130 }, Guest { pace: 250 }])
+  tour.keep_on(:walk(250), 200)
+  expect tour.wrong_turns() == [] and tour.head_count() == [0, 1, 2]
+}
+
+test "two guests who reach a junction side by side can't lead each other" {
+  var tour = Tour.new(forked_route(), [Guest { pace: 100 }, Guest { pace: 100 }])
+  tour.keep_on(:walk(500), 12)
+  expect tour.wrong_turns() == [lost_at(0, 0, 11), lost_at(1, 0, 11)]
+}
