@@ -55,7 +55,32 @@ pub fn Group.move_guests(edit self, route: Route, time: Size) {
       and (old self).is_fair_step(route, index, next, time)
   }
 
-  @walkers = List.filled_by(@walkers.size, index => @next_walker(route, index, time))
+  blockers = @blockers(route)
+  @walkers =
+    List.filled_by(@walkers.size, index => @next_walker(route, index, blockers[index], time))
+}
+
+// Returns, for each guest, the place of the person whom they have to stay behind. Where three fit
+// abreast that's the third guest ahead, so there's room to pass two, and in single file it's the
+// very next. Of guests who are level, the one who's first in the list goes first.
+fn Group.blockers(self, route: Route) -> List<Place> {
+  claim result.size == @walkers.size
+
+  var queue = List<(Size, Place)>()
+  for index, walker in @walkers {
+    if not walker.is_lost() { queue.push((index, walker.place)) }
+  }
+
+  queue.sort_by(((_, place)) => -place)
+
+  var blockers = List.filled(@walkers.size, @guide)
+  for rank, (index, place) in queue {
+    if route.leg_ahead(place) is some(leg) and rank >= leg.stretch.abreast {
+      blockers[index] = queue[rank - leg.stretch.abreast].1
+    }
+  }
+
+  blockers
 }
 
 // Returns whom someone at `from` follows: the guide if in sight, or else the furthest guest ahead
@@ -115,7 +140,7 @@ pub spec fn Group.is_fair_step(self, route: Route, index: Int, next: Walker, tim
     and route.skips_no_junction(from, next.place)
 }
 
-fn Group.next_walker(self, route: Route, index: Size, time: Size) -> Walker {
+fn Group.next_walker(self, route: Route, index: Size, blocker: Place, time: Size) -> Walker {
   proved require index < @walkers.size and @guide <= route.length
   claim result.place <= @guide
   claim @is_lost_by_rule(route, index, result) and @is_fair_step(route, index, result, time)
@@ -134,7 +159,7 @@ fn Group.next_walker(self, route: Route, index: Size, time: Size) -> Walker {
   followed = if leader is some(:guest(other)) { @walkers[other].place } else { @guide }
 
   stride = route.stride(from, guest.pace, guest.stair_pace, time)
-  place = max(from, min(stride, followed - gap))
+  place = max(from, min(stride, min(followed, blocker) - gap))
   Walker { place, activity: activity_of(route, from, place, time) }
 }
 

@@ -16,6 +16,8 @@ pub type Pace = Int where 1 <= it <= max_distance
 // A span of time, up to a day.
 pub type Seconds = Int where 1 <= it <= 86_400
 
+pub type Abreast = Int where 1 <= it
+
 // A pedestrian light, which is green and then red, over and over.
 pub data Light {
   green: Seconds,
@@ -31,6 +33,8 @@ pub type Ground = level | stairs | crossing(Light)
 pub data Stretch {
   length: Length,
   ground: Ground = :level,
+  // How many people fit side by side. A lane with room for one is single file.
+  abreast: Abreast = 3,
   // How far apart two people can be and still see each other, if any of this stretch is between
   // them. It's short in a crowd or a winding lane.
   sight: Length = 5000,

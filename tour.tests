@@ -62,7 +62,7 @@ test "a light that changes splits the group until it's green again" {
 
 test "a guest who can't see the guide follows the furthest guest in sight" {
   guests = [Guest { pace: 10 }, Guest { pace: 50 }, Guest { pace: 80 }, Guest { pace: 200 }]
-  var tour = Tour.new([Stretch { length: 9000, sight: 1000 }], guests)
+  var tour = Tour.new([Stretch { length: 9000, abreast: 4, sight: 1000 }], guests)
   tour.keep_on(:walk(200), 11)
   expect tour.places() == [100, 500, 800, 1920]
   expect tour.scene().guests.map(guest => guest.following)
@@ -119,4 +119,48 @@ test "two guests who reach a junction side by side can't lead each other" {
   var tour = Tour.new(forked_route(), [Guest { pace: 100 }, Guest { pace: 100 }])
   tour.keep_on(:walk(500), 12)
   expect tour.wrong_turns() == [lost_at(0, 0, 11), lost_at(1, 0, 11)]
+}
+
+test "a group gathers in rows as wide as the street" {
+  guests = List.filled(5, Guest {})
+  for (abreast, places) in [
+    (1, [920, 840, 760, 680, 600]),
+    (2, [920, 920, 840, 840, 760]),
+    (9, [920, 920, 920, 920, 920]),
+  ] {
+    var tour = Tour.new([Stretch { length: 1000, abreast }], guests)
+    tour.keep_on(:walk(100), 30)
+    expect tour.places() == places
+  }
+}
+
+test "a slow guest holds up a lane, and is passed in a wider street" {
+  guests = [Guest { pace: 50 }, Guest { pace: 200 }]
+  var lane = Tour.new([Stretch { length: 9000, abreast: 1 }], guests)
+  lane.keep_on(:walk(300), 21)
+  expect lane.places() == [1000, 870]
+
+  var street = Tour.new([Stretch { length: 9000, abreast: 2 }], guests)
+  street.keep_on(:walk(300), 21)
+  expect street.places() == [1000, 4000]
+}
+
+test "a group stretches as it files into a lane" {
+  stretches = [Stretch { length: 1000, abreast: 4 }, Stretch { length: 9000, abreast: 1 }]
+  var tour = Tour.new(stretches, List.filled(4, Guest { pace: 100 }))
+  tour.keep_on(:walk(200), 11)
+  expect tour.places() == [1000, 1000, 1000, 1000]
+
+  tour.keep_on(:walk(200), 10)
+  expect tour.places() == [2000, 1820, 1640, 1460]
+}
+
+test "a lost guest doesn't block the lane" {
+  stretches = [
+    Stretch { length: 1000, abreast: 1, ends_in_junction: true },
+    Stretch { length: 9000 },
+  ]
+  var tour = Tour.new(stretches, [Guest {}, Guest {}])
+  tour.keep_on(:walk(9000), 20)
+  expect tour.wrong_turns().map(lost => lost.guest) == [0, 1]
 }
