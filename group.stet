@@ -1,17 +1,28 @@
 // How the guests move. In each second they all act on where everyone was when it began, so nobody
 // reacts faster for coming earlier in the list.
 
-import ./route { Pace, Place, Route }
+import ./route { Pace, Place, Route, Seconds }
 import ./sight { can_see, horizon }
 
 // How many centimeters a guest keeps behind the person in front.
 const gap = 80
 
 // An invented guest.
-pub data Guest { pace: Pace = 130, stair_pace: Pace = 60 }
+pub data Guest {
+  pace: Pace = 130,
+  stair_pace: Pace = 60,
+  // The wares that this guest can't walk past, and how long they stay at each window of them.
+  temptations: Map<Text, Seconds> = Map(),
+}
 
-// What a guest did in the last second.
-pub type Activity = standing | walking | on_stairs | at_red_light | lost(WrongTurn)
+// What a guest is doing. `browsing` has the seconds that they'll still spend at the window.
+pub type Activity =
+  | standing
+  | walking
+  | on_stairs
+  | at_red_light
+  | browsing(Seconds)
+  | lost(WrongTurn)
 
 // Where and when a guest left the route.
 pub data WrongTurn {
@@ -68,7 +79,8 @@ fn Group.blockers(self, route: Route) -> List<Place> {
 
   var queue = List<(Size, Place)>()
   for index, walker in @walkers {
-    if not walker.is_lost() { queue.push((index, walker.place)) }
+    // Someone at a window has stepped aside.
+    if walker.activity is not :lost(_) | :browsing(_) { queue.push((index, walker.place)) }
   }
 
   queue.sort_by(((_, place)) => -place)
@@ -155,12 +167,35 @@ fn Group.next_walker(self, route: Route, index: Size, blocker: Place, time: Size
     return Walker { place: from, activity: :lost(WrongTurn { stretch, time }) }
   }
 
+  if walker.activity is :browsing(left) {
+    return Walker { place: from, activity: if left > 1 { :browsing(left - 1) } else { :standing } }
+  }
+
   // Between junctions there's only one way to go, so a guest who sees nobody carries on.
   followed = if leader is some(:guest(other)) { @walkers[other].place } else { @guide }
 
   stride = route.stride(from, guest.pace, guest.stair_pace, time)
   place = max(from, min(stride, min(followed, blocker) - gap))
-  Walker { place, activity: activity_of(route, from, place, time) }
+  stop_at_window(route, guest, from, place)
+    else Walker { place, activity: activity_of(route, from, place, time) }
+}
+
+// Stops a guest at the first tempting window that their step reaches, if there is one. Of several
+// in one place, the most tempting counts.
+fn stop_at_window(route: Route, guest: Guest, from: Place, to: Place) -> Walker? {
+  claim if result is some(stop) { from < stop.place <= to and not stop.is_lost() }
+
+  leg = try route.leg_ahead(from)
+  var stops = List<(Place, Seconds)>()
+  for window in leg.stretch.windows {
+    place = leg.start + window.at
+    if from < place <= to and guest.temptations.get(window.wares) is some(seconds) {
+      stops.push((place, seconds))
+    }
+  }
+
+  (place, seconds) = try stops.min_by(((at, stay)) => (at, -stay))
+  Walker { place, activity: :browsing(seconds) }
 }
 
 fn activity_of(route: Route, from: Place, to: Place, time: Size) -> Activity {

@@ -29,6 +29,14 @@ pub data Light {
 // What's underfoot. A crossing's light stands at its start.
 pub type Ground = level | stairs | crossing(Light)
 
+// A shop window.
+pub data Window {
+  // Centimeters from the start of its stretch.
+  at: Length,
+  // What's on show, in the game's own words, such as "books".
+  wares: Text,
+}
+
 // A part of the route that's the same all along.
 pub data Stretch {
   length: Length,
@@ -38,20 +46,22 @@ pub data Stretch {
   // How far apart two people can be and still see each other, if any of this stretch is between
   // them. It's short in a crowd or a winding lane.
   sight: Length = 5000,
+  windows: List<Window> = [],
   // Whether the route turns at the end, so that buildings hide one side from the other.
   ends_in_corner: Bool = false,
   // Whether another street leaves from the end, so that a guest could go the wrong way.
   ends_in_junction: Bool = false,
 }
 
-// Why a route was refused.
-pub type BadRoute = empty | too_long
+// Why a route was refused. The number is a stretch's position in the route.
+pub type BadRoute = empty | too_long | window_past_end(Size)
 
 pub BadRoute is Shown {
   fn text(self) -> Text {
     match self {
       :empty => "the route has no stretches"
       :too_long => "the route is longer than 40,000 km"
+      :window_past_end(index) => "stretch {index} has a window past its end"
     }
   }
 }
@@ -77,7 +87,8 @@ pub fn Route.new(stretches: [Stretch]) -> Route fails BadRoute {
   if stretches.is_empty() { fail :empty }
 
   var legs = List<Leg>(), start: Place = 0
-  for stretch in stretches {
+  for index, stretch in stretches {
+    if stretch.windows.any(window => window.at > stretch.length) { fail :window_past_end(index) }
     end = Place.of(start + stretch.length) else fail :too_long
     legs.push(Leg { start, end, stretch })
     start = end

@@ -22,4 +22,7 @@ test "a route that can't be walked is refused" {
   expect Route.new([]) fails :empty
   expect Route.new([Stretch { length: max_distance }]).length == max_distance
   expect Route.new([Stretch { length: max_distance }, Stretch { length: 1 }]) fails :too_long
+
+  shop = Stretch { length: 500, windows: [Window { at: 500, wares: "hats" }] }
+  expect Route.new([shop, Stretch { ..shop, length: 499 }]) fails :window_past_end(1)
 }

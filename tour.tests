@@ -1,4 +1,4 @@
-import ./route { Light }
+import ./route { Light, Window }
 
 fn Tour.keep_on(edit self, choice: Choice, seconds: Int) {
   for _ in 0..seconds { _ = @step(choice) }
@@ -163,4 +163,44 @@ test "a lost guest doesn't block the lane" {
   var tour = Tour.new(stretches, [Guest {}, Guest {}])
   tour.keep_on(:walk(9000), 20)
   expect tour.wrong_turns().map(lost => lost.guest) == [0, 1]
+}
+
+fn fond_of(wares: Str, seconds: Int) -> Guest {
+  Guest { pace: 100, temptations: Map.of_pairs([(wares, seconds)]) }
+}
+
+test "a guest stops once at a window that tempts them, and the rest file past" {
+  lane = Stretch { length: 9000, abreast: 1, windows: [Window { at: 250, wares: "books" }] }
+  var tour = Tour.new([lane], [fond_of("books", 5), fond_of("hats", 5)])
+  tour.keep_on(:walk(200), 4)
+  expect tour.places()[0] == 250 and tour.activities()[0] == :browsing(5)
+
+  tour.keep_on(:walk(200), 5)
+  expect tour.places() == [250, 620] and tour.activities() == [:standing, :walking]
+
+  tour.keep_on(:walk(200), 1)
+  expect tour.places() == [350, 720]
+}
+
+test "windows tempt in the order they're reached, and the best of those in one place counts" {
+  windows = [
+    Window { at: 60, wares: "hats" },
+    Window { at: 30, wares: "hats" },
+    Window { at: 30, wares: "books" },
+  ]
+
+  guest = Guest { temptations: Map.of_pairs([("hats", 1), ("books", 2)]) }
+  var tour = Tour.new([Stretch { length: 9000, windows }], [guest])
+  tour.keep_on(:walk(500), 2)
+  expect tour.places() == [30] and tour.activities() == [:browsing(2)]
+
+  tour.keep_on(:wait, 3)
+  expect tour.places() == [60] and tour.activities() == [:browsing(1)]
+}
+
+test "a guest who can only see a window shopper waits behind them" {
+  street = Stretch { length: 9000, sight: 1000, windows: [Window { at: 500, wares: "books" }] }
+  var tour = Tour.new([street], [fond_of("books", 60), Guest { pace: 50 }])
+  tour.keep_on(:walk(300), 30)
+  expect tour.places() == [500, 420] and tour.scene().guests[1].following == some(:guest(0))
 }
