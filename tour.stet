@@ -25,6 +25,14 @@ pub data Scene {
   red_lights: List<Size>,
 }
 
+// A guest who has fallen behind.
+pub data Straggler {
+  guest: Size,
+  // Centimeters from the guide.
+  behind: Int,
+  activity: Activity,
+}
+
 // A guest who has left the route.
 pub data LostGuest { guest: Size, turn: WrongTurn }
 
@@ -82,6 +90,21 @@ export fn Tour.head_count(self) -> List<Size> {
 spec fn Tour.guide_sees(self, guest: Int) -> Bool {
   walker = @group.walkers[guest]
   not walker.is_lost() and can_see(@route, walker.place, @group.guide)
+}
+
+// Returns the guests who are more than `allowed` centimeters behind the guide, furthest back first.
+// Those who are lost are in `wrong_turns` instead.
+export fn Tour.stragglers(self, allowed: Size) -> List<Straggler> {
+  var stragglers = List<Straggler>()
+  for guest, walker in @group.walkers {
+    behind = @group.guide - walker.place
+    if not walker.is_lost() and behind > allowed {
+      stragglers.push(Straggler { guest, behind, activity: walker.activity })
+    }
+  }
+
+  stragglers.sort_by(straggler => -straggler.behind)
+  stragglers
 }
 
 // Returns every wrong turn so far, earliest first.

@@ -204,3 +204,14 @@ test "a guest who can only see a window shopper waits behind them" {
   tour.keep_on(:walk(300), 30)
   expect tour.places() == [500, 420] and tour.scene().guests[1].following == some(:guest(0))
 }
+
+test "stragglers come furthest first, and stop being stragglers once they're lost" {
+  var tour = Tour.new(forked_route(), [Guest { pace: 100 }, Guest { pace: 10 }])
+  tour.keep_on(:walk(500), 6)
+  near = Straggler { guest: 0, behind: 2500, activity: :walking }
+  far = Straggler { guest: 1, behind: 2950, activity: :walking }
+  expect tour.stragglers(2499) == [far, near] and tour.stragglers(2500) == [far]
+
+  tour.keep_on(:wait, 6)
+  expect tour.stragglers(0).map(straggler => straggler.guest) == [1]
+}
