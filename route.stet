@@ -16,6 +16,9 @@ pub type Pace = Int where 1 <= it <= max_distance
 // A span of time, up to a day.
 pub type Seconds = Int where 1 <= it <= 86_400
 
+// A level of sound, up to the loudest that air can carry.
+pub type Decibels = Int where 0 <= it <= 194
+
 pub type Abreast = Int where 1 <= it
 
 // A pedestrian light, which is green and then red, over and over.
@@ -46,6 +49,8 @@ pub data Stretch {
   // How far apart two people can be and still see each other, if any of this stretch is between
   // them. It's short in a crowd or a winding lane.
   sight: Length = 5000,
+  // How loud the street is: about 45 in a courtyard, and 70 beside traffic.
+  noise: Decibels = 55,
   windows: List<Window> = [],
   // Whether the route turns at the end, so that buildings hide one side from the other.
   ends_in_corner: Bool = false,

@@ -1,0 +1,47 @@
+// How far a voice carries.
+
+import ./route { Decibels, Leg, Place, Route }
+
+// A voice is measured at one meter, and fades by 6 dB each time the distance doubles. These are the
+// centimeters at which it has faded by 0 to 5 dB.
+const fading_distances: [Int; 6] = [100, 112, 126, 141, 159, 178]
+
+// Returns how many centimeters a voice carries if it's `margin` louder than it needs to be.
+fn earshot(margin: Decibels) -> Int { fading_distances[margin % 6] << (margin / 6) }
+
+// The rule of hearing, for a listener at `back` and a speaker at `front`. The voice has to get over
+// the listener's hearing loss, and over the noise of every street between them.
+pub spec fn can_hear(route: Route, back: Int, front: Int, voice: Decibels, loss: Decibels) -> Bool {
+  carries(front - back, voice - loss) and every leg in route.legs {
+    not touches(leg, back, front) or carries(front - back, voice - loss - leg.stretch.noise)
+  }
+}
+
+spec fn carries(distance: Int, margin: Int) -> Bool {
+  0 <= margin <= 194 and distance <= earshot(margin)
+}
+
+// Someone on the curb hears the traffic, so a leg counts even if only its very end is reached.
+spec fn touches(leg: Leg, back: Int, front: Int) -> Bool { back <= leg.end and leg.start <= front }
+
+pub fn is_within_earshot(
+  route: Route,
+  back: Place,
+  front: Place,
+  voice: Decibels,
+  loss: Decibels,
+) -> Bool {
+  claim result == can_hear(route, back, front, voice, loss)
+
+  margin = voice - loss - loudest_noise(route, back, front)
+  margin >= 0 and front - back <= earshot(margin)
+}
+
+fn loudest_noise(route: Route, back: Place, front: Place) -> Decibels {
+  var loudest: Decibels = 0
+  for leg in route.legs {
+    if back <= leg.end and leg.start <= front { loudest = max(loudest, leg.stretch.noise) }
+  }
+
+  loudest
+}
