@@ -1,7 +1,7 @@
 // How the guests move. In each second they all act on where everyone was when it began, so nobody
 // reacts faster for coming earlier in the list.
 
-import ./route { Pace, Place, Route, Seconds }
+import ./route { Decibels, Pace, Place, Route, Seconds }
 import ./sight { can_see, horizon }
 
 // How many centimeters a guest keeps behind the person in front.
@@ -11,6 +11,8 @@ const gap = 80
 pub data Guest {
   pace: Pace = 130,
   stair_pace: Pace = 60,
+  // How much louder than the street a voice has to be for this guest.
+  hearing_loss: Decibels = 0,
   // The wares that this guest can't walk past, and how long they stay at each window of them.
   temptations: Map<Text, Seconds> = Map(),
 }

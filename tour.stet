@@ -3,14 +3,25 @@
 must only panic explicitly
 
 import ./group { Activity, Group, Guest, Leader, WrongTurn }
-import ./route { BadRoute, Pace, Place, Route, Stretch }
+import ./route { BadRoute, Decibels, Pace, Place, Route, Stretch }
 import ./sight { can_see, horizon }
+import ./sound { can_hear, is_within_earshot }
+import ./stories { Heard, Line, NoSuchPassage, Story, Telling }
 
 // What the trainee does for one second.
-pub type Choice = walk(Pace) | wait
+pub type Choice = walk(Pace) | wait | speak(Speech)
+
+// The next second of a passage, which the guide stands still to tell. Any other choice breaks the
+// passage off, and it then starts again from its beginning.
+pub data Speech {
+  story: Size,
+  passage: Size,
+  // How loud the guide is at one meter: about 60 in conversation, and 80 at a shout.
+  voice: Decibels,
+}
 
 // What came of a choice.
-pub type Outcome = walked | held_at_light | at_end | waited
+pub type Outcome = walked | held_at_light | at_end | waited | spoke | finished_passage
 
 // A guest, as the game draws them.
 pub data Figure { place: Place, activity: Activity, following: Leader? }
@@ -37,35 +48,93 @@ pub data Straggler {
 pub data LostGuest { guest: Size, turn: WrongTurn }
 
 // A tour that's under way.
-pub type Tour { route: Route, group: Group, time: Size = 0 }
+pub type Tour { route: Route, group: Group, telling: Telling, time: Size = 0 }
   claim @group.guide <= @route.length
 
 // Begins a tour, with everyone at the start of the route.
-export fn Tour.new(stretches: [Stretch], guests: [Guest]) -> Tour fails BadRoute {
-  Tour { route: Route.new(stretches), group: Group.new(guests) }
+export fn Tour.new(stretches: [Stretch], guests: [Guest], stories: [Story]) -> Tour fails BadRoute {
+  claim if succeeds {
+    result.telling.heard.is_empty()
+      and every walker in result.group.walkers { not walker.is_lost() }
+  }
+
+  Tour { route: Route.new(stretches), group: Group.new(guests), telling: Telling.new(stories) }
 }
 
 // Plays one second.
-export fn Tour.step(edit self, choice: Choice) -> Outcome {
-  claim @route.obeys_lights(old @group.guide, @group.guide, old @time)
-  claim every guest, next in @group.walkers { (old @group).is_lost_by_rule(@route, guest, next) }
+export fn Tour.step(edit self, choice: Choice) -> Outcome fails NoSuchPassage {
+  spec before = old self
 
-  claim every guest, next in @group.walkers {
-    (old @group).is_fair_step(@route, guest, next, old @time)
+  // Only a passage that doesn't exist is refused, and that changes nothing.
+  claim fails
+    == (choice is :speak(speech) and not before.telling.has_passage(speech.story, speech.passage))
+  claim if fails { identical(self, before) }
+
+  claim if succeeds {
+    every guest: Size, line: Line {
+      @telling.heard.has((guest, line))
+        == (before.telling.heard.has((guest, line)) or before.would_hear(guest, line, choice))
+    }
   }
 
+  claim if succeeds {
+    every guest, next in @group.walkers { before.group.is_lost_by_rule(@route, guest, next) }
+  }
+
+  claim if succeeds {
+    every guest, next in @group.walkers {
+      before.group.is_fair_step(@route, guest, next, before.time)
+    }
+  }
+
+  claim @route.obeys_lights(before.group.guide, @group.guide, before.time)
+
   // The guide never loses someone whom they've just counted.
-  claim every guest in (old self).head_count() { not @group.walkers[guest].is_lost() }
+  claim every guest in before.head_count() { not @group.walkers[guest].is_lost() }
+
+  // Speech reaches the guests where they stand as the second begins. They can only come closer.
+  if choice is :speak(speech) {
+    @telling.say(speech.story, speech.passage, @audience(speech.voice))
+  } else {
+    @telling.break_off()
+  }
 
   // The guests move first, so they notice that the guide has set off a second later.
   @group.move_guests(@route, @time)
   outcome = match choice {
     :walk(pace) => @walk(pace)
     :wait => Outcome.waited
+    :speak(_) => if @telling.unfinished is none { Outcome.finished_passage } else { Outcome.spoke }
   }
 
   @time += 1
   outcome
+}
+
+spec fn Tour.would_hear(self, guest: Size, line: Line, choice: Choice) -> Bool {
+  choice is :speak(speech)
+    and line == @telling.next_line(speech.story, speech.passage)
+    and @hears(guest, speech.voice)
+}
+
+spec fn Tour.hears(self, guest: Size, voice: Decibels) -> Bool {
+  @group.walkers.get(guest) is some(walker)
+    and not walker.is_lost()
+    and can_hear(@route, walker.place, @group.guide, voice, @group.guests[guest].hearing_loss)
+}
+
+fn Tour.audience(self, voice: Decibels) -> List<Size> {
+  claim every guest: Size { result.has(guest) == @hears(guest, voice) }
+
+  var audience = List<Size>()
+  for guest, walker in @group.walkers {
+    loss = @group.guests[guest].hearing_loss
+    if not walker.is_lost() and is_within_earshot(@route, walker.place, @group.guide, voice, loss) {
+      audience.push(guest)
+    }
+  }
+
+  audience
 }
 
 fn Tour.walk(edit self, pace: Pace) -> Outcome {
@@ -116,6 +185,20 @@ export fn Tour.wrong_turns(self) -> List<LostGuest> {
 
   lost.sort_by(entry => entry.turn.time)
   lost
+}
+
+// Returns how much of each story each guest has heard so far, as `heard[story][guest]`.
+export fn Tour.heard(self) -> List<List<Heard>> {
+  claim result.size == @telling.stories.size
+  claim every story, row in result {
+    row.size == @group.guests.size and every guest, tally in row {
+      @telling.is_tally(guest, story, tally) and tally.seconds <= tally.length
+    }
+  }
+
+  List.filled_by(@telling.stories.size, story => {
+    List.filled_by(@group.guests.size, guest => @telling.heard_by(guest, story))
+  })
 }
 
 // Returns where everyone is now.

@@ -1,5 +1,7 @@
 import ./route { Light, Window }
 
+fn silent_tour(stretches: [Stretch], guests: [Guest]) -> Tour { Tour.new(stretches, guests, []) }
+
 fn Tour.keep_on(edit self, choice: Choice, seconds: Int) {
   for _ in 0..seconds { _ = @step(choice) }
 }
@@ -9,7 +11,7 @@ fn Tour.places(self) -> List<Int> { @scene().guests.map(guest => Int(guest.place
 fn Tour.activities(self) -> List<Activity> { @scene().guests.map(guest => guest.activity) }
 
 test "the guide waits for green, takes stairs at half pace and stops at the end" {
-  var tour = Tour.new(
+  var tour = silent_tour(
     [
       Stretch { length: 100, ground: :crossing(Light { green: 5, red: 1, offset: 5 }) },
       Stretch { length: 100, ground: :stairs },
@@ -28,7 +30,7 @@ test "the guide waits for green, takes stairs at half pace and stops at the end"
 }
 
 test "guests walk at their own paces, and gather behind a guide who waits" {
-  var tour = Tour.new([Stretch { length: 5000 }], [Guest { pace: 200 }, Guest { pace: 50 }])
+  var tour = silent_tour([Stretch { length: 5000 }], [Guest { pace: 200 }, Guest { pace: 50 }])
   tour.keep_on(:walk(100), 10)
   expect tour.places() == [820, 420] and tour.activities() == [:walking, :walking]
 
@@ -38,13 +40,13 @@ test "guests walk at their own paces, and gather behind a guide who waits" {
 
 test "stairs slow each guest to their own pace for stairs" {
   guests = [Guest { stair_pace: 70 }, Guest { stair_pace: 20 }]
-  var tour = Tour.new([Stretch { length: 5000, ground: :stairs }], guests)
+  var tour = silent_tour([Stretch { length: 5000, ground: :stairs }], guests)
   tour.keep_on(:walk(400), 11)
   expect tour.places() == [700, 200] and tour.activities() == [:on_stairs, :on_stairs]
 }
 
 test "a light that changes splits the group until it's green again" {
-  var tour = Tour.new(
+  var tour = silent_tour(
     [
       Stretch { length: 500 },
       Stretch { length: 1000, ground: :crossing(Light { green: 8, red: 20 }) },
@@ -62,7 +64,7 @@ test "a light that changes splits the group until it's green again" {
 
 test "a guest who can't see the guide follows the furthest guest in sight" {
   guests = [Guest { pace: 10 }, Guest { pace: 50 }, Guest { pace: 80 }, Guest { pace: 200 }]
-  var tour = Tour.new([Stretch { length: 9000, abreast: 4, sight: 1000 }], guests)
+  var tour = silent_tour([Stretch { length: 9000, abreast: 4, sight: 1000 }], guests)
   tour.keep_on(:walk(200), 11)
   expect tour.places() == [100, 500, 800, 1920]
   expect tour.scene().guests.map(guest => guest.following)
@@ -72,7 +74,7 @@ test "a guest who can't see the guide follows the furthest guest in sight" {
 
 test "a head count at a corner sees both streets, and one past it doesn't" {
   stretches = [Stretch { length: 1000, ends_in_corner: true }, Stretch { length: 1000 }]
-  var tour = Tour.new(stretches, [Guest { pace: 10 }, Guest {}])
+  var tour = silent_tour(stretches, [Guest { pace: 10 }, Guest {}])
   tour.keep_on(:walk(100), 11)
   expect tour.head_count() == [0, 1]
 
@@ -90,7 +92,7 @@ fn lost_at(guest: Size, stretch: Size, time: Size) -> LostGuest {
 }
 
 test "a guest who sees nobody walks on, and only gets lost at the junction" {
-  var tour = Tour.new(forked_route(), [Guest { pace: 50 }, Guest { pace: 100 }])
+  var tour = silent_tour(forked_route(), [Guest { pace: 50 }, Guest { pace: 100 }])
   tour.keep_on(:walk(500), 11)
   expect tour.head_count() == [] and tour.wrong_turns() == []
 
@@ -101,7 +103,7 @@ test "a guest who sees nobody walks on, and only gets lost at the junction" {
 
 test "a guide who stays just in sight of a junction loses nobody" {
   beyond = each(0, 1)
-  var tour = Tour.new(forked_route(), [Guest { pace: 50 }])
+  var tour = silent_tour(forked_route(), [Guest { pace: 50 }])
   tour.keep_on(:walk(500), 3)
   tour.keep_on(:walk(500 + beyond), 1)
   tour.keep_on(:wait, 60)
@@ -110,13 +112,13 @@ test "a guide who stays just in sight of a junction loses nobody" {
 
 test "a chain of guests leads the last one through, though the guide is long gone" {
   var tour =
-    Tour.new(forked_route(), [Guest { pace: 70 }, Guest { pace: 130 }, Guest { pace: 250 }])
+    silent_tour(forked_route(), [Guest { pace: 70 }, Guest { pace: 130 }, Guest { pace: 250 }])
   tour.keep_on(:walk(250), 200)
   expect tour.wrong_turns() == [] and tour.head_count() == [0, 1, 2]
 }
 
 test "two guests who reach a junction side by side can't lead each other" {
-  var tour = Tour.new(forked_route(), [Guest { pace: 100 }, Guest { pace: 100 }])
+  var tour = silent_tour(forked_route(), [Guest { pace: 100 }, Guest { pace: 100 }])
   tour.keep_on(:walk(500), 12)
   expect tour.wrong_turns() == [lost_at(0, 0, 11), lost_at(1, 0, 11)]
 }
@@ -128,7 +130,7 @@ test "a group gathers in rows as wide as the street" {
     (2, [920, 920, 840, 840, 760]),
     (9, [920, 920, 920, 920, 920]),
   ] {
-    var tour = Tour.new([Stretch { length: 1000, abreast }], guests)
+    var tour = silent_tour([Stretch { length: 1000, abreast }], guests)
     tour.keep_on(:walk(100), 30)
     expect tour.places() == places
   }
@@ -136,18 +138,18 @@ test "a group gathers in rows as wide as the street" {
 
 test "a slow guest holds up a lane, and is passed in a wider street" {
   guests = [Guest { pace: 50 }, Guest { pace: 200 }]
-  var lane = Tour.new([Stretch { length: 9000, abreast: 1 }], guests)
+  var lane = silent_tour([Stretch { length: 9000, abreast: 1 }], guests)
   lane.keep_on(:walk(300), 21)
   expect lane.places() == [1000, 870]
 
-  var street = Tour.new([Stretch { length: 9000, abreast: 2 }], guests)
+  var street = silent_tour([Stretch { length: 9000, abreast: 2 }], guests)
   street.keep_on(:walk(300), 21)
   expect street.places() == [1000, 4000]
 }
 
 test "a group stretches as it files into a lane" {
   stretches = [Stretch { length: 1000, abreast: 4 }, Stretch { length: 9000, abreast: 1 }]
-  var tour = Tour.new(stretches, List.filled(4, Guest { pace: 100 }))
+  var tour = silent_tour(stretches, List.filled(4, Guest { pace: 100 }))
   tour.keep_on(:walk(200), 11)
   expect tour.places() == [1000, 1000, 1000, 1000]
 
@@ -160,7 +162,7 @@ test "a lost guest doesn't block the lane" {
     Stretch { length: 1000, abreast: 1, ends_in_junction: true },
     Stretch { length: 9000 },
   ]
-  var tour = Tour.new(stretches, [Guest {}, Guest {}])
+  var tour = silent_tour(stretches, [Guest {}, Guest {}])
   tour.keep_on(:walk(9000), 20)
   expect tour.wrong_turns().map(lost => lost.guest) == [0, 1]
 }
@@ -171,7 +173,7 @@ fn fond_of(wares: Str, seconds: Int) -> Guest {
 
 test "a guest stops once at a window that tempts them, and the rest file past" {
   lane = Stretch { length: 9000, abreast: 1, windows: [Window { at: 250, wares: "books" }] }
-  var tour = Tour.new([lane], [fond_of("books", 5), fond_of("hats", 5)])
+  var tour = silent_tour([lane], [fond_of("books", 5), fond_of("hats", 5)])
   tour.keep_on(:walk(200), 4)
   expect tour.places()[0] == 250 and tour.activities()[0] == :browsing(5)
 
@@ -190,7 +192,7 @@ test "windows tempt in the order they're reached, and the best of those in one p
   ]
 
   guest = Guest { temptations: Map.of_pairs([("hats", 1), ("books", 2)]) }
-  var tour = Tour.new([Stretch { length: 9000, windows }], [guest])
+  var tour = silent_tour([Stretch { length: 9000, windows }], [guest])
   tour.keep_on(:walk(500), 2)
   expect tour.places() == [30] and tour.activities() == [:browsing(2)]
 
@@ -200,13 +202,13 @@ test "windows tempt in the order they're reached, and the best of those in one p
 
 test "a guest who can only see a window shopper waits behind them" {
   street = Stretch { length: 9000, sight: 1000, windows: [Window { at: 500, wares: "books" }] }
-  var tour = Tour.new([street], [fond_of("books", 60), Guest { pace: 50 }])
+  var tour = silent_tour([street], [fond_of("books", 60), Guest { pace: 50 }])
   tour.keep_on(:walk(300), 30)
   expect tour.places() == [500, 420] and tour.scene().guests[1].following == some(:guest(0))
 }
 
 test "stragglers come furthest first, and stop being stragglers once they're lost" {
-  var tour = Tour.new(forked_route(), [Guest { pace: 100 }, Guest { pace: 10 }])
+  var tour = silent_tour(forked_route(), [Guest { pace: 100 }, Guest { pace: 10 }])
   tour.keep_on(:walk(500), 6)
   near = Straggler { guest: 0, behind: 2500, activity: :walking }
   far = Straggler { guest: 1, behind: 2950, activity: :walking }
@@ -214,4 +216,55 @@ test "stragglers come furthest first, and stop being stragglers once they're los
 
   tour.keep_on(:wait, 6)
   expect tour.stragglers(0).map(straggler => straggler.guest) == [1]
+}
+
+// At 72 dB over 60 dB of noise, a voice carries 4 m.
+fn speak(story: Size, passage: Size) -> Choice { :speak(Speech { story, passage, voice: 72 }) }
+
+fn square_tour(guests: [Guest]) -> Tour {
+  stories = [Story { passages: [4, 6] }, Story { passages: [3] }]
+  Tour.new([Stretch { length: 9000, noise: 60 }], guests, stories)
+}
+
+fn Tour.passages_heard(self, story: Size) -> List<List<Size>> {
+  @heard()[story].map(heard => heard.passages)
+}
+
+test "a guest who's still catching up misses the start of a story" {
+  var tour =
+    square_tour([Guest { pace: 300 }, Guest { pace: 100 }, Guest { pace: 100, hearing_loss: 6 }])
+  tour.keep_on(:walk(300), 3)
+  tour.keep_on(speak(0, 0), 4)
+  tour.keep_on(speak(0, 1), 6)
+  expect tour.passages_heard(0) == [[4, 6], [1, 6], [0, 5]]
+  expect tour.heard()[0][1] == Heard { passages: [1, 6], seconds: 7, length: 10 }
+  expect tour.passages_heard(1) == [[0], [0], [0]]
+
+  // Telling it again fills in what was missed, and adds nothing for those who heard it.
+  tour.keep_on(speak(0, 0), 4)
+  expect tour.passages_heard(0) == [[4, 6], [4, 6], [4, 5]]
+}
+
+test "a passage that's broken off starts again from its beginning" {
+  var tour = square_tour([Guest {}])
+  tour.keep_on(speak(1, 0), 2)
+  _ = tour.step(each(Choice.wait, Choice.walk(1), speak(0, 0)))
+  expect tour.step(speak(1, 0)) == :spoke and tour.step(speak(1, 0)) == :spoke
+  expect tour.passages_heard(1) == [[2]]
+  expect tour.step(speak(1, 0)) == :finished_passage and tour.passages_heard(1) == [[3]]
+}
+
+test "a passage that doesn't exist is refused, and doesn't break off the one being told" {
+  var tour = square_tour([Guest {}])
+  tour.keep_on(speak(1, 0), 2)
+  expect tour.step(speak(1, 1)) fails NoSuchPassage { story: 1, passage: 1 }
+  expect tour.step(speak(2, 0)) fails NoSuchPassage { story: 2, passage: 0 }
+  expect tour.scene().time == 2 and tour.step(speak(1, 0)) == :finished_passage
+}
+
+test "a lost guest hears nothing, however loud the guide" {
+  var tour = Tour.new(forked_route(), [Guest {}], [Story { passages: [1] }])
+  tour.keep_on(:walk(9000), 20)
+  tour.keep_on(:speak(Speech { story: 0, passage: 0, voice: 194 }), 1)
+  expect tour.passages_heard(0) == [[0]]
 }

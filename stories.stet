@@ -1,0 +1,121 @@
+// The guide's stories, and who has heard which parts of them.
+
+import ./route { Seconds }
+
+// A story, as the time that each of its passages takes to tell. The game keeps the words.
+pub data Story { passages: List<Seconds> }
+
+// One second of a passage, which is the least that anyone can hear or miss.
+pub data Line { story: Size, passage: Size, second: Size }
+
+// The guide was asked to speak a passage that isn't in the tour's stories.
+pub data NoSuchPassage { story: Size, passage: Size }
+
+pub NoSuchPassage is Shown {
+  fn text(self) -> Text { "there's no passage {@passage} of story {@story}" }
+}
+
+// How much of one story one guest has heard.
+pub data Heard {
+  // The seconds heard of each passage.
+  passages: List<Size>,
+  // The seconds heard in all, out of `length`.
+  seconds: Int,
+  length: Int,
+}
+
+pub type Telling {
+  pub readonly stories: List<Story>,
+  // What the guide will say next, if they're in the middle of a passage.
+  pub readonly unfinished: Line? = none,
+  // Each guest, with each line that they've heard. It's a set, so a repeat doesn't count twice.
+  pub readonly heard: Set<(Size, Line)> = Set(),
+}
+
+pub fn Telling.new(stories: [Story]) -> Telling { Telling { stories } }
+
+pub fn Telling.has_passage(self, story: Size, passage: Size) -> Bool {
+  story < @stories.size and passage < @stories[story].passages.size
+}
+
+// Returns the line that speaking a passage would say now. It carries on from the last second if
+// that was the same passage, and otherwise begins at the beginning.
+pub fn Telling.next_line(self, story: Size, passage: Size) -> Line {
+  claim result.story == story and result.passage == passage
+
+  if @unfinished is some(line) and line.story == story and line.passage == passage { return line }
+  Line { story, passage, second: 0 }
+}
+
+// Says the next line of a passage to those guests who can hear it.
+pub fn Telling.say(edit self, story: Size, passage: Size, audience: [Size]) fails NoSuchPassage {
+  claim fails == not @has_passage(story, passage)
+  claim if fails { identical(self, old self) }
+  claim if succeeds {
+    every guest: Size, line: Line {
+      @heard.has((guest, line))
+        == ((old @heard).has((guest, line))
+          or (audience.has(guest) and line == (old self).next_line(story, passage)))
+    }
+  }
+
+  if not @has_passage(story, passage) { fail NoSuchPassage { story, passage } }
+
+  length = @stories[story].passages[passage]
+  line = @next_line(story, passage)
+  for guest in audience { @heard.add((guest, line)) }
+
+  second = line.second + 1
+  @unfinished = if second < length { Line { story, passage, second } } else { none }
+}
+
+pub fn Telling.break_off(edit self) { @unfinished = none }
+
+pub fn Telling.heard_by(self, guest: Size, story: Size) -> Heard {
+  proved require story < @stories.size
+  claim @is_tally(guest, story, result) and result.seconds <= result.length
+
+  lengths = @stories[story].passages
+  passages =
+    List.filled_by(lengths.size, passage => @seconds_heard(guest, story, passage, lengths[passage]))
+  Heard { passages, seconds: total(passages), length: total(lengths) }
+}
+
+fn total(spans: [Int]) -> Int {
+  claim result == spans.sum()
+
+  var sum = 0
+  for span in spans {
+    sum = sum.checked_add(span) else panic("no memory holds enough passages to overflow")
+  }
+
+  sum
+}
+
+fn Telling.seconds_heard(self, guest: Size, story: Size, passage: Size, length: Seconds) -> Size {
+  claim result == @lines_heard(guest, story, passage, length) and result <= length
+
+  var count: Size = 0
+  for second in 0..length {
+    invariant count == @lines_heard(guest, story, passage, second) and count <= second
+
+    if @heard.has((guest, Line { story, passage, second })) { count += 1 }
+  }
+
+  count
+}
+
+// The tally counts each line of the story that the guest has heard, once.
+pub spec fn Telling.is_tally(self, guest: Size, story: Size, tally: Heard) -> Bool {
+  lengths = @stories[story].passages
+  tally.passages.size == lengths.size
+    and tally.seconds == tally.passages.sum()
+    and tally.length == lengths.sum()
+    and every passage, length in lengths {
+      tally.passages[passage] == @lines_heard(guest, story, passage, length)
+    }
+}
+
+spec fn Telling.lines_heard(self, guest: Size, story: Size, passage: Size, length: Int) -> Int {
+  range_list(0, length).count(second => @heard.has((guest, Line { story, passage, second })))
+}
