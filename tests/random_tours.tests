@@ -1,0 +1,199 @@
+// Plays invented tours, and watches them only through what the game can call.
+
+import random { Rng }
+import ../route { Ground, Light, Stretch, Window }
+import ../group { Guest }
+import ../stories { Story }
+import ../tour { Choice, Figure, Scene, Speech, Tour }
+
+type Setting { stretches: List<Stretch>, guests: List<Guest> }
+
+const wares: List<Text> = ["books", "hats"]
+const repertoire: List<Story> = [Story { passages: [2, 3] }, Story { passages: [4] }]
+
+fn invent_stretch(edit rng: Rng) -> Stretch {
+  length = 50 + rng.below(800)
+  ground: Ground = match rng.below(4) {
+    0 => :stairs
+    1 => :crossing(Light {
+      green: 1 + rng.below(6),
+      red: 1 + rng.below(9),
+      offset: u32(rng.below(9)),
+    })
+    else => :level
+  }
+
+  Stretch {
+    length,
+    ground,
+    abreast: 1 + rng.below(3),
+    sight: 300 + rng.below(1500),
+    noise: 40 + rng.below(30),
+    windows: List.filled_by(rng.below(3), _ => Window {
+      at: 1 + rng.below(length),
+      wares: wares[rng.below(2)],
+    }),
+    ends_in_corner: rng.chance(0.5),
+    ends_in_junction: rng.chance(0.5),
+  }
+}
+
+fn invent_guest(edit rng: Rng) -> Guest {
+  Guest {
+    pace: 60 + rng.below(120),
+    stair_pace: 20 + rng.below(60),
+    hearing_loss: rng.below(12),
+    temptations: Map.of_pairs(
+      List.filled_by(rng.below(2), _ => (wares[rng.below(2)], 1 + rng.below(9)))
+    ),
+  }
+}
+
+fn invent_setting(edit rng: Rng) -> Setting {
+  Setting {
+    stretches: List.filled_by(1 + rng.below(6), _ => invent_stretch(edit rng)),
+    guests: List.filled_by(1 + rng.below(7), _ => invent_guest(edit rng)),
+  }
+}
+
+fn invent_choice(edit rng: Rng) -> Choice {
+  story = rng.below(2)
+  match rng.below(5) {
+    0 => :wait
+    1 => :speak(Speech { story, passage: rng.below(2 - story), voice: 60 + rng.below(30) })
+    else => :walk(50 + rng.below(250))
+  }
+}
+
+fn Setting.begin(self) -> Tour { Tour.new(@stretches, @guests, repertoire) }
+
+fn Setting.end_of(self, index: Size) -> Int {
+  @stretches[..index + 1].sum(stretch => stretch.length)
+}
+
+fn Setting.is_single_file(self, place: Int) -> Bool {
+  for index, stretch in @stretches {
+    if place < @end_of(index) { return stretch.abreast == 1 }
+  }
+
+  false
+}
+
+// Sight as README.md words it, worked out without the library.
+fn Setting.is_in_sight(self, back: Int, front: Int) -> Bool {
+  for index, stretch in @stretches {
+    end = @end_of(index)
+    is_between = min(front, end) > max(back, end - stretch.length)
+    if is_between and front - back > stretch.sight { return false }
+    if stretch.ends_in_corner and end - back > 100 and front - end > 100 { return false }
+  }
+
+  true
+}
+
+fn is_lost(guest: Figure) -> Bool { guest.activity is :lost(_) }
+
+// Plays a careless guide, and calls `check` after each second with the scene from before it.
+fn play_at_random(seed: u32, check: fn(Setting, Scene, Tour)) {
+  var rng = random.new(seed)
+  setting = invent_setting(edit rng)
+  var tour = setting.begin()
+  for _ in 0..20 {
+    choice = invent_choice(edit rng)
+    for _ in 0..=rng.below(6) {
+      before = tour.scene()
+      _ = tour.step(choice)
+      check(setting, before, tour)
+    }
+  }
+}
+
+test "in single file nobody passes a guest who hasn't stepped aside" (seed: u32) {
+  play_at_random(seed, (setting, before, tour) => {
+    after = tour.scene()
+    for index, guest in before.guests {
+      if not setting.is_single_file(guest.place) { continue }
+      for other in before.guests {
+        if other.place > guest.place and other.activity is not :lost(_) | :browsing(_) {
+          expect after.guests[index].place < other.place
+        }
+      }
+    }
+  })
+}
+
+// Lost guests get no exception here: the junction that they left by is never in the guide's sight.
+test "a head count is of those in sight" (seed: u32) {
+  play_at_random(seed, (setting, _, tour) => {
+    scene = tour.scene()
+    var seen = List<Size>()
+    for index, guest in scene.guests {
+      if setting.is_in_sight(guest.place, scene.guide) { seen.push(index) }
+    }
+
+    expect tour.head_count() == seen
+  })
+}
+
+test "each guest follows the furthest person in sight" (seed: u32) {
+  play_at_random(seed, (setting, _, tour) => {
+    scene = tour.scene()
+    for guest in scene.guests {
+      ahead = scene.guests.filter(other => not is_lost(other) and other.place > guest.place)
+      places = ahead.map(other => other.place) + [scene.guide]
+      furthest = places.filter(place => setting.is_in_sight(guest.place, place)).max()
+      expect furthest == match guest.following {
+        some(:guide) => some(scene.guide)
+        some(:guest(other)) => some(scene.guests[other].place)
+        none => none
+      }
+    }
+  })
+}
+
+test "wrong turns and stragglers agree with the scene" (seed: u32) {
+  play_at_random(seed, (setting, before, tour) => {
+    scene = tour.scene()
+    turns = tour.wrong_turns()
+    stragglers = tour.stragglers(300)
+    expect turns.map(lost => lost.turn.time).is_sorted()
+    expect stragglers.map(straggler => -straggler.behind).is_sorted()
+
+    for index, guest in scene.guests {
+      is_behind = not is_lost(guest) and scene.guide - guest.place > 300
+      expect stragglers.count(straggler => straggler.guest == index)
+        == if is_behind { 1 } else { 0 }
+      expect turns.count(lost => lost.guest == index) == if is_lost(guest) { 1 } else { 0 }
+    }
+
+    for lost in turns {
+      expect setting.stretches[lost.turn.stretch].ends_in_junction
+      expect setting.end_of(lost.turn.stretch) == scene.guests[lost.guest].place
+      expect is_lost(before.guests[lost.guest]) or lost.turn.time == before.time
+    }
+  })
+}
+
+test "a patient guide brings everyone to the end, where they all hear a story" (seed: u32) {
+  var rng = random.new(seed)
+  setting = invent_setting(edit rng)
+  var tour = setting.begin()
+  loop {
+    scene = tour.scene()
+    expect scene.time < 5000
+    is_gathered = scene.guests.all(guest => guest.activity is :standing)
+    if is_gathered {
+      var outcome = tour.step(:walk(100))
+      while outcome is :held_at_light { outcome = tour.step(:walk(100)) }
+      if outcome is :at_end { break }
+    }
+
+    _ = tour.step(:wait)
+  }
+
+  for _ in 0..4 {
+    _ = tour.step(:speak(Speech { story: 1, passage: 0, voice: 100 }))
+  }
+
+  expect tour.wrong_turns() == [] and tour.heard()[1].all(heard => heard.seconds == 4)
+}
