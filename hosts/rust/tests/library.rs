@@ -1,6 +1,8 @@
 //! Checks that the library's values and errors reach Rust as they should.
 
-use stet_tour::{stet, BadRoute, Choice, Outcome, Stretch, Tour};
+use stet_tour::{
+    stet, BadRoute, Choice, Ground, Guest, Light, Outcome, Speech, Story, Stretch, Tour,
+};
 
 fn street(length: i64) -> Stretch {
     Stretch::with_defaults(length)
@@ -32,4 +34,104 @@ fn a_pace_out_of_range_is_rejected_and_the_tour_goes_on() {
     let refused = tour.step(&Choice::Walk(-1));
     assert!(matches!(refused, Err(stet::Error::Call(error)) if !error.handles_closed));
     assert_eq!(tour.scene().unwrap().time, 0);
+}
+
+#[test]
+fn a_missing_passage_is_refused_with_a_message() {
+    let mut tour = Tour::new(&[street(100)], &[], &[Story { passages: vec![5] }]).unwrap();
+    let refused = tour.step(&Choice::Speak(Speech {
+        story: 0,
+        passage: 1,
+        voice: 70,
+    }));
+    assert_eq!(
+        refused.unwrap_err().to_string(),
+        "there's no passage 1 of story 0"
+    );
+}
+
+#[test]
+fn the_largest_numbers_are_safe() {
+    let (far, day) = (4_000_000_000, 86_400);
+    let light = Light {
+        green: day,
+        red: day,
+        offset: u32::MAX,
+    };
+    let stretch = Stretch {
+        ground: Ground::Crossing(light),
+        abreast: i64::MAX,
+        sight: far,
+        noise: 0,
+        ..street(far)
+    };
+    let guest = Guest {
+        pace: far,
+        ..Guest::with_defaults()
+    };
+    let mut tour = Tour::new(
+        &[stretch],
+        &[guest],
+        &[Story {
+            passages: vec![day],
+        }],
+    )
+    .unwrap();
+
+    assert_eq!(tour.step(&Choice::Walk(far)).unwrap(), Outcome::Walked);
+    assert_eq!(tour.head_count().unwrap(), [0]);
+    tour.step(&Choice::Speak(Speech {
+        story: 0,
+        passage: 0,
+        voice: 194,
+    }))
+    .unwrap();
+    assert_eq!(tour.heard().unwrap()[0][0].seconds, 1);
+    assert_eq!(tour.stragglers(0).unwrap()[0].behind, 80);
+}
+
+#[test]
+fn two_hundred_guests_tour_five_hundred_streets_for_three_hours() {
+    let route = vec![
+        Stretch {
+            abreast: 10,
+            noise: 40,
+            ends_in_junction: true,
+            ..street(1000)
+        };
+        500
+    ];
+    let guests = vec![Guest::with_defaults(); 200];
+    let mut tour = Tour::new(
+        &route,
+        &guests,
+        &vec![
+            Story {
+                passages: vec![180]
+            };
+            30
+        ],
+    )
+    .unwrap();
+    for story in 0..30 {
+        let speak = Choice::Speak(Speech {
+            story,
+            passage: 0,
+            voice: 80,
+        });
+        for choice in [Choice::Walk(100), speak] {
+            for _ in 0..180 {
+                tour.step(&choice).unwrap();
+            }
+        }
+    }
+
+    assert_eq!(tour.scene().unwrap().guide, 500_000);
+    assert_eq!(tour.head_count().unwrap().len(), 200);
+    assert!(tour
+        .heard()
+        .unwrap()
+        .iter()
+        .flatten()
+        .all(|heard| heard.seconds == 180));
 }

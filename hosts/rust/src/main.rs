@@ -1,0 +1,191 @@
+//! A small training game: two trainees lead the same group through the old town, and each gets a
+//! debrief.
+
+mod old_town;
+
+use std::error::Error;
+use stet_tour::{Activity, Choice, Outcome, Speech, Tour};
+
+type Result<T> = std::result::Result<T, Box<dyn Error>>;
+
+/// A guest who is more than this many centimeters behind is a straggler.
+const STRAGGLING: usize = 1000;
+const VOICE: i64 = 72;
+
+#[derive(Clone, Copy, Debug, PartialEq)]
+enum Trainee {
+    /// Strides ahead, and starts talking on arrival.
+    Hasty,
+    /// Waits for stragglers, and lets the group gather before a story.
+    Careful,
+}
+
+fn walk_to(tour: &mut Tour, place: i64, trainee: Trainee) -> Result<()> {
+    loop {
+        let left = place - tour.scene()?.guide;
+        if left == 0 {
+            return Ok(());
+        }
+        let choice = match trainee {
+            Trainee::Hasty => Choice::Walk(left.min(160)),
+            Trainee::Careful if tour.stragglers(STRAGGLING)?.is_empty() => {
+                Choice::Walk(left.min(110))
+            }
+            Trainee::Careful => Choice::Wait,
+        };
+        tour.step(&choice)?;
+    }
+}
+
+fn gather(tour: &mut Tour) -> Result<()> {
+    let is_settled =
+        |activity: &Activity| matches!(activity, Activity::Standing | Activity::Lost(_));
+    loop {
+        let before = tour.scene()?.guests;
+        tour.step(&Choice::Wait)?;
+        if tour.scene()?.guests == before && before.iter().all(|guest| is_settled(&guest.activity))
+        {
+            return Ok(());
+        }
+    }
+}
+
+/// Plays the whole tour, and returns it with a log of what the trainee found at each stop.
+fn play(trainee: Trainee) -> Result<(Tour, Vec<String>)> {
+    let route: Vec<_> = old_town::streets()
+        .into_iter()
+        .map(|street| street.stretch)
+        .collect();
+    let (names, guests): (Vec<_>, Vec<_>) = old_town::guests().into_iter().unzip();
+    let stops = old_town::stops();
+    let stories: Vec<_> = stops.iter().map(|stop| stop.story.clone()).collect();
+
+    let mut tour = Tour::new(&route, &guests, &stories)?;
+    let mut log = Vec::new();
+    for (story, stop) in stops.iter().enumerate() {
+        walk_to(&mut tour, stop.place, trainee)?;
+        if trainee == Trainee::Careful {
+            gather(&mut tour)?;
+        }
+
+        let (time, seen) = (clock(tour.scene()?.time), tour.head_count()?.len());
+        log.push(format!(
+            "{time} begins {}, with {seen} of {} in sight",
+            stop.title,
+            names.len()
+        ));
+        for straggler in tour.stragglers(STRAGGLING)? {
+            let (name, meters) = (names[straggler.guest], straggler.behind / 100);
+            log.push(format!(
+                "     {name} is {meters} m back, {}",
+                describe(&straggler.activity)
+            ));
+        }
+
+        for passage in 0..stop.story.passages.len() {
+            let speak = Choice::Speak(Speech {
+                story,
+                passage,
+                voice: VOICE,
+            });
+            while tour.step(&speak)? != Outcome::FinishedPassage {}
+        }
+    }
+
+    // Someone who is still on the way may yet get lost, so the debrief waits for them.
+    gather(&mut tour)?;
+    Ok((tour, log))
+}
+
+fn clock(seconds: usize) -> String {
+    format!("{}:{:02}", seconds / 60, seconds % 60)
+}
+
+fn describe(activity: &Activity) -> &'static str {
+    match activity {
+        Activity::Standing => "standing",
+        Activity::Walking => "walking",
+        Activity::OnStairs => "on the stairs",
+        Activity::AtRedLight => "at a red light",
+        Activity::Browsing(_) => "at a shop window",
+        Activity::Lost(_) => "lost",
+    }
+}
+
+fn debrief(trainee: Trainee) -> Result<()> {
+    let (tour, log) = play(trainee)?;
+    let (streets, guests) = (old_town::streets(), old_town::guests());
+    println!("{trainee:?} trainee\n{}", log.join("\n"));
+    for lost in tour.wrong_turns()? {
+        let (name, street) = (guests[lost.guest].0, streets[lost.turn.stretch].name);
+        println!(
+            "{name} took a wrong turn after {street}, at {}",
+            clock(lost.turn.time)
+        );
+    }
+
+    let names: String = guests
+        .iter()
+        .map(|(name, _)| format!("{name:>6}"))
+        .collect();
+    println!("{:18}{names}", "Heard");
+    for (stop, row) in old_town::stops().iter().zip(tour.heard()?) {
+        let shares: String = row
+            .iter()
+            .map(|heard| format!("{:>5}%", 100 * heard.seconds / heard.length))
+            .collect();
+        println!("{:18}{shares}", stop.title);
+    }
+    Ok(())
+}
+
+fn main() -> Result<()> {
+    debrief(Trainee::Hasty)?;
+    println!();
+    debrief(Trainee::Careful)
+}
+
+#[cfg(test)]
+mod tests {
+    use super::*;
+
+    #[test]
+    fn the_careful_trainee_keeps_everyone_and_is_heard_by_all() {
+        let (tour, _) = play(Trainee::Careful).unwrap();
+        assert_eq!(tour.wrong_turns().unwrap(), []);
+        assert_eq!(tour.head_count().unwrap(), [0, 1, 2, 3, 4, 5, 6, 7]);
+        assert!(tour
+            .heard()
+            .unwrap()
+            .iter()
+            .flatten()
+            .all(|heard| heard.seconds == heard.length));
+    }
+
+    #[test]
+    fn the_hasty_trainee_talks_across_the_street_and_loses_the_book_lover() {
+        let (tour, log) = play(Trainee::Hasty).unwrap();
+        assert!(log.iter().any(|line| line.ends_with("at a red light")));
+
+        let first_story = &tour.heard().unwrap()[0];
+        let missed_most = first_story
+            .iter()
+            .filter(|heard| 2 * heard.seconds < heard.length);
+        assert_eq!(missed_most.count(), 5);
+
+        let turns = tour.wrong_turns().unwrap();
+        let lost: Vec<_> = turns
+            .iter()
+            .map(|lost| (lost.guest, lost.turn.stretch))
+            .collect();
+        assert_eq!(lost, [(4, 3)]);
+    }
+
+    #[test]
+    fn the_same_choices_give_the_same_tour() {
+        let (first, _) = play(Trainee::Hasty).unwrap();
+        let (second, _) = play(Trainee::Hasty).unwrap();
+        assert_eq!(first.scene().unwrap(), second.scene().unwrap());
+        assert_eq!(first.heard().unwrap(), second.heard().unwrap());
+    }
+}
