@@ -82,12 +82,7 @@ pub type Route { pub readonly legs: List<Leg>, pub readonly length: Place }
   }
 
 pub fn Route.new(stretches: [Stretch]) -> Route fails BadRoute {
-  // The stretches are laid end to end, in the order given.
-  claim if succeeds {
-    result.legs.size == stretches.size and every i, leg in result.legs {
-      leg.stretch == stretches[i] and leg.end == leg.start + leg.stretch.length
-    }
-  }
+  claim if succeeds { result.is_laid_from(stretches) }
 
   if stretches.is_empty() { fail :empty }
 
@@ -100,6 +95,13 @@ pub fn Route.new(stretches: [Stretch]) -> Route fails BadRoute {
   }
 
   Route { legs, length: start }
+}
+
+// The route is these stretches, end to end and in order.
+pub spec fn Route.is_laid_from(self, stretches: [Stretch]) -> Bool {
+  @legs.size == stretches.size and every i, leg in @legs {
+    leg.stretch == stretches[i] and leg.end == leg.start + leg.stretch.length
+  }
 }
 
 pub fn Leg.is_red(self, time: Size) -> Bool {

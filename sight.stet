@@ -5,7 +5,8 @@ import ./route { Leg, Place, Route }
 // Someone within this many centimeters of a corner can see around it, and be seen from both sides.
 const corner_margin = 100
 
-// The rule of sight, for two people on the route. It's the same in both directions.
+// The rule of sight, for two people on the route, of whom `back` is nearer its start. Each
+// sees the other, or neither does.
 pub spec fn can_see(route: Route, back: Int, front: Int) -> Bool {
   every leg in route.legs {
     not is_too_far(leg, back, front) and not is_around_corner(leg, back, front)

@@ -55,7 +55,15 @@ pub type Tour { route: Route, group: Group, telling: Telling, time: Size = 0 }
 export fn Tour.new(stretches: [Stretch], guests: [Guest], stories: [Story]) -> Tour fails BadRoute {
   claim if succeeds {
     result.telling.heard.is_empty()
+      and result.group.guide == 0
       and every walker in result.group.walkers { not walker.is_lost() }
+  }
+
+  // The rules are applied to just what the game supplied.
+  claim if succeeds {
+    result.route.is_laid_from(stretches)
+      and result.group.guests == guests
+      and result.telling.stories == stories
   }
 
   Tour { route: Route.new(stretches), group: Group.new(guests), telling: Telling.new(stories) }
@@ -70,6 +78,13 @@ export fn Tour.step(edit self, choice: Choice) -> Outcome fails NoSuchPassage {
     == (choice is :speak(speech) and not before.telling.has_passage(speech.story, speech.passage))
   claim if fails { identical(self, before) }
 
+  // Time passes, and the route, the guests and the stories stay as they were supplied.
+  claim if succeeds { @time == before.time + 1 }
+  claim identical(@route, before.route)
+    and identical(@group.guests, before.group.guests)
+    and @telling.stories == before.telling.stories
+
+  // A guest hears what's said exactly when they're within earshot, and forgets nothing.
   claim if succeeds {
     every guest: Size, line: Line {
       @telling.heard.has((guest, line))
@@ -77,6 +92,7 @@ export fn Tour.step(edit self, choice: Choice) -> Outcome fails NoSuchPassage {
     }
   }
 
+  // Guests get lost only at a junction with nobody to follow, and everyone obeys the lights.
   claim if succeeds {
     every guest, next in @group.walkers { before.group.is_lost_by_rule(@route, guest, next) }
   }
@@ -88,6 +104,10 @@ export fn Tour.step(edit self, choice: Choice) -> Outcome fails NoSuchPassage {
   }
 
   claim @route.obeys_lights(before.group.guide, @group.guide, before.time)
+
+  // The guide stands still except to walk, and never goes back.
+  claim @group.guide == before.group.guide
+    or (choice is :walk(pace) and 0 < @group.guide - before.group.guide <= pace)
 
   // The guide never loses someone whom they've just counted.
   claim every guest in before.head_count() { not @group.walkers[guest].is_lost() }
@@ -146,7 +166,7 @@ fn Tour.walk(edit self, pace: Pace) -> Outcome {
 
 // Returns the guests whom the guide can see now, in order. Counting takes no time.
 export fn Tour.head_count(self) -> List<Size> {
-  claim result == range_list(0, @group.walkers.size).filter(guest => { @guide_sees(guest) })
+  claim result == range_list(0, @group.walkers.size).filter(guest => @guide_sees(guest))
 
   var seen = List<Size>()
   for guest, walker in @group.walkers {
