@@ -1,2 +1,59 @@
 # Keeping the Tour Together
-A library for a Rust game that trains city guides. It walks a sightseeing group along a route, and works out who falls behind and who hears each story.
+A library for a Rust game that trains city guides. The game keeps the map and the controls, and supplies a route, guests, stories and the trainee's choice for each second: walk, wait or speak. The library stretches the group through lights, stairs, narrow lanes and shop windows, and reports stragglers, wrong turns, head counts and how much of each story everyone heard. It uses no chance, so the same choices give the same tour.
+
+## Running it
+Build the crate, and run the small game in hosts/rust, where a hasty and a careful trainee lead the same group:
+```sh
+stet release tour.stet --lib rust -o dist/rust
+cargo run --manifest-path hosts/rust/Cargo.toml
+```
+`cargo test` with the same manifest runs its tests. In your own game, add `stet_tour = { path = "dist/rust" }` to the dependencies:
+```rust
+use stet_tour::{Choice, Guest, Outcome, Speech, Story, Stretch, Tour};
+
+fn main() -> Result<(), Box<dyn std::error::Error>> {
+    let route = [Stretch::with_defaults(5000)]; // 50 m of ordinary street
+    let guests = [Guest::with_defaults(), Guest { pace: 70, ..Guest::with_defaults() }];
+    let mut tour = Tour::new(&route, &guests, &[Story { passages: vec![30] }])?;
+
+    while tour.step(&Choice::Walk(130))? != Outcome::AtEnd {}
+    println!("{:?}", tour.stragglers(1000)?); // Guest 1 is 22 m behind.
+
+    let speak = Choice::Speak(Speech { story: 0, passage: 0, voice: 72 });
+    while tour.step(&speak)? != Outcome::FinishedPassage {}
+    println!("{:?}", tour.heard()?[0]); // Guest 0 heard all 30 seconds, and guest 1 heard 7.
+    Ok(())
+}
+```
+Units are centimeters, seconds and decibels. Stretches, guests, stories and passages are named by their positions in the lists that you gave, from 0. `cargo doc` shows every field and its range.
+
+| Call | What it does |
+|-|-|
+| `step(choice)` | Plays one second, and says what came of it |
+| `head_count()` | The guests whom the guide can see |
+| `stragglers(allowed)` | The guests who are further behind than that, and what they're doing |
+| `wrong_turns()` | Who got lost, at which junction and when |
+| `heard()` | For each story and guest, the seconds heard of each passage |
+| `scene()` | Everyone's place, whom each guest follows and which lights are red, for drawing |
+
+## How the group behaves
+- **Sight.** Two people see each other unless they're further apart than the `sight` of a stretch between them, or there's a corner between them that's over a meter from both.
+- **Following.** A guest follows the guide if in sight, or else the furthest guest ahead who is, and keeps 80 cm behind them. One who sees nobody walks on, and is lost for good if that's still so at a junction.
+- **Queueing.** A stretch fits `abreast` people side by side. Where that's one, nobody overtakes, except to pass someone at a window.
+- **Hearing.** A voice is measured at a meter, and fades by 6 dB each time the distance doubles. It has to match the loudest stretch between speaker and listener, plus the listener's `hearing_loss`. Each second of a passage is heard or missed by itself, so telling it again fills in the gaps.
+
+NOTES.md has the smaller rules.
+
+## What's proved
+For every route, group and series of choices:
+- A guest hears a second of a passage exactly when it's spoken while they're within earshot and not lost. `heard()` counts each such second once, so it never exceeds the story's length.
+- A guest gets lost exactly when they're at a junction and can see nobody to follow. Nobody steps over a junction, and a guest who was in a head count isn't lost in the next second.
+- A head count has exactly the guests who are in the guide's sight and not lost.
+- Neither the guide nor a guest steps onto a crossing while its light is red.
+- No guest goes backward, passes the guide or walks faster than the greater of their two paces.
+- Of the choices whose numbers are in range, only speaking a passage that doesn't exist is refused, and that changes nothing.
+
+## What's only tested
+The proofs take four things as given, which are only tested: how far a voice carries for each decibel (all 195 values are tried), a light's timing, which passages exist, and where a passage resumes or starts again. Also only tested are single file, stairs, shop windows, which of the guests in sight is followed, that a patient guide gets everyone to the end, the lists from `stragglers`, `wrong_turns` and `scene`, and the Rust game. Numbers from Rust are checked against their ranges on every call.
+
+A step takes time in proportion to guests × (guests + stretches), and memory grows with the seconds that each guest has heard. Three hours with 200 guests and 500 stretches, half of it talk, took about 3 seconds and 150 MB.
