@@ -31,20 +31,54 @@ pub type Telling {
   // Each guest, with each line that they've heard. It's a set, so a repeat doesn't count twice.
   pub readonly heard: Set<(Size, Line)> = Set(),
 }
+  // Nobody is told, or credited with, a second that isn't in a story.
+  claim if @unfinished is some(line) { is_in(@stories, line) }
+  claim every guest: Size, line: Line {
+    if @heard.has((guest, line)) { is_in(@stories, line) }
+  }
+
+pub spec fn is_in(stories: [Story], line: Line) -> Bool {
+  stories.get(line.story) is some(story)
+    and story.passages.get(line.passage) is some(length)
+    and line.second < length
+}
 
 pub fn Telling.new(stories: [Story]) -> Telling { Telling { stories } }
 
 pub fn Telling.has_passage(self, story: Size, passage: Size) -> Bool {
+  claim result == is_in(@stories, Line { story, passage, second: 0 })
+
   story < @stories.size and passage < @stories[story].passages.size
 }
 
 // Returns the line that speaking a passage would say now. It carries on from the last second if
 // that was the same passage, and otherwise begins at the beginning.
 pub fn Telling.next_line(self, story: Size, passage: Size) -> Line {
+  claim result == @line_due(story, passage)
+
+  // A second is never carried over from another passage.
   claim result.story == story and result.passage == passage
+  claim result.second == 0 or @unfinished == some(result)
 
   if @unfinished is some(line) and line.story == story and line.passage == passage { return line }
   Line { story, passage, second: 0 }
+}
+
+pub spec fn Telling.line_due(self, story: Size, passage: Size) -> Line {
+  match @unfinished {
+    some(line) if (line.story, line.passage) == (story, passage) => line
+    else => Line { story, passage, second: 0 }
+  }
+}
+
+// What's left to say after `said` is the next second of the same passage, unless that was its last.
+pub spec fn Telling.goes_on_after(self, said: Line) -> Bool {
+  length = @stories[said.story].passages[said.passage]
+  match @unfinished {
+    some(next) =>
+      (next.story, next.passage) == (said.story, said.passage) and next.second == said.second + 1
+    none => said.second + 1 == length
+  }
 }
 
 // Says the next line of a passage to those guests who can hear it.
@@ -55,9 +89,11 @@ pub fn Telling.say(edit self, story: Size, passage: Size, audience: [Size]) fail
     every guest: Size, line: Line {
       @heard.has((guest, line))
         == ((old @heard).has((guest, line))
-          or (audience.has(guest) and line == (old self).next_line(story, passage)))
+          or (audience.has(guest) and line == (old self).line_due(story, passage)))
     }
   }
+
+  claim if succeeds { @goes_on_after((old self).line_due(story, passage)) }
 
   if not @has_passage(story, passage) { fail NoSuchPassage { story, passage } }
 

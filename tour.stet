@@ -55,6 +55,7 @@ pub type Tour { route: Route, group: Group, telling: Telling, time: Size = 0 }
 export fn Tour.new(stretches: [Stretch], guests: [Guest], stories: [Story]) -> Tour fails BadRoute {
   claim if succeeds {
     result.telling.heard.is_empty()
+      and result.telling.unfinished is none
       and result.group.guide == 0
       and every walker in result.group.walkers { not walker.is_lost() }
   }
@@ -89,6 +90,15 @@ export fn Tour.step(edit self, choice: Choice) -> Outcome fails NoSuchPassage {
     every guest: Size, line: Line {
       @telling.heard.has((guest, line))
         == (before.telling.heard.has((guest, line)) or before.would_hear(guest, line, choice))
+    }
+  }
+
+  // A passage is told in order, a second at a time, and any other choice breaks it off.
+  claim if succeeds {
+    if choice is :speak(speech) {
+      @telling.goes_on_after(before.telling.line_due(speech.story, speech.passage))
+    } else {
+      @telling.unfinished is none
     }
   }
 
@@ -133,7 +143,7 @@ export fn Tour.step(edit self, choice: Choice) -> Outcome fails NoSuchPassage {
 
 spec fn Tour.would_hear(self, guest: Size, line: Line, choice: Choice) -> Bool {
   choice is :speak(speech)
-    and line == @telling.next_line(speech.story, speech.passage)
+    and line == @telling.line_due(speech.story, speech.passage)
     and @hears(guest, speech.voice)
 }
 

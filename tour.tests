@@ -254,6 +254,15 @@ test "a passage that's broken off starts again from its beginning" {
   expect tour.step(speak(1, 0)) == :finished_passage and tour.passages_heard(1) == [[3]]
 }
 
+test "switching to another passage of the same story starts that one from its beginning" {
+  var tour = square_tour([Guest {}])
+  tour.keep_on(speak(0, 0), 3)
+  tour.keep_on(speak(0, 1), 4)
+  expect tour.passages_heard(0) == [[3, 4]]
+  expect tour.step(speak(0, 1)) == :spoke and tour.step(speak(0, 1)) == :finished_passage
+  expect tour.passages_heard(0) == [[3, 6]]
+}
+
 test "a passage that doesn't exist is refused, and doesn't break off the one being told" {
   var tour = square_tour([Guest {}])
   tour.keep_on(speak(1, 0), 2)
