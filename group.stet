@@ -145,11 +145,13 @@ pub spec fn Group.is_lost_by_rule(self, route: Route, index: Int, next: Walker) 
     and (not next.is_lost() or next.place == now.place)
 }
 
-// A guest only goes forward, at no more than their own pace, and stops for lights and junctions.
+// A guest only goes forward, at no more than their own pace for the ground, and stops for lights
+// and junctions.
 pub spec fn Group.is_fair_step(self, route: Route, index: Int, next: Walker, time: Size) -> Bool {
   guest = @guests[index]
   from = @walkers[index].place
   from <= next.place <= from + max(guest.pace, guest.stair_pace)
+    and route.keeps_pace(from, next.place, guest.pace, guest.stair_pace)
     and route.obeys_lights(from, next.place, time)
     and route.skips_no_junction(from, next.place)
 }

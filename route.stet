@@ -80,6 +80,7 @@ pub type Route { pub readonly legs: List<Leg>, pub readonly length: Place }
   claim every i, leg in @legs {
     leg.start == if i == 0 { 0 } else { @legs[i - 1].end }
   }
+  claim @legs.size > 0 and @legs[@legs.size - 1].end == @length
 
 pub fn Route.new(stretches: [Stretch]) -> Route fails BadRoute {
   claim if succeeds { result.is_laid_from(stretches) }
@@ -122,13 +123,58 @@ pub fn Route.junction_at(self, place: Place) -> Size? {
 // Returns where one second's walk leads. A step ends where its stretch does, so that nobody can
 // stride past a light or a junction.
 pub fn Route.stride(self, from: Place, pace: Pace, stair_pace: Pace, time: Size) -> Place {
+  claim @is_full_stride(from, result, pace, stair_pace, time)
   claim from <= result <= from + max(pace, stair_pace)
+  claim @keeps_pace(from, result, pace, stair_pace)
   claim if from <= @length { result <= @length }
   claim @obeys_lights(from, result, time) and @skips_no_junction(from, result)
 
   leg = @leg_ahead(from) else return from
   if from == leg.start and leg.is_red(time) { return from }
   min(from + if leg.stretch.ground is :stairs { stair_pace } else { pace }, leg.end)
+}
+
+// Someone whom nobody holds up goes at the pace for the ground, and only stops short at a red light
+// or at the end of a stretch.
+pub spec fn Route.is_full_stride(
+  self,
+  from: Int,
+  to: Int,
+  pace: Int,
+  stair_pace: Int,
+  time: Size,
+) -> Bool {
+  if from >= @length { return to == from }
+  every leg in @legs {
+    if leg.holds(from) {
+      to
+        == if leg.stops(from, time) {
+          from
+        } else {
+          min(from + leg.pace_of(pace, stair_pace), leg.end)
+        }
+    }
+  }
+}
+
+// Someone at `place` would walk on this leg next.
+pub spec fn Leg.holds(self, place: Int) -> Bool { @start <= place < @end }
+
+// Someone at `place` is at this leg's curb, and its light is red.
+pub spec fn Leg.stops(self, place: Int, time: Size) -> Bool { place == @start and @is_red(time) }
+
+pub spec fn Leg.pace_of(self, pace: Int, stair_pace: Int) -> Int {
+  match @stretch.ground {
+    :stairs => stair_pace
+    :level | :crossing(_) => pace
+  }
+}
+
+// Going from one place to the other in a second isn't too fast for any ground that it covers.
+pub spec fn Route.keeps_pace(self, from: Int, to: Int, pace: Int, stair_pace: Int) -> Bool {
+  every leg in @legs {
+    if from < leg.end and leg.start < to { to - from <= leg.pace_of(pace, stair_pace) }
+  }
 }
 
 // Going from one place to the other doesn't enter a crossing whose light is red.
@@ -142,4 +188,8 @@ pub spec fn Route.skips_no_junction(self, from: Int, to: Int) -> Bool {
 
 pub spec fn Route.has_junction(self, place: Int) -> Bool {
   any leg in @legs { leg.stretch.ends_in_junction and leg.end == place }
+}
+
+pub spec fn Route.is_red_at(self, place: Int, time: Size) -> Bool {
+  any leg in @legs { leg.stops(place, time) }
 }

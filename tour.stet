@@ -119,6 +119,13 @@ export fn Tour.step(edit self, choice: Choice) -> Outcome fails NoSuchPassage {
   claim @group.guide == before.group.guide
     or (choice is :walk(pace) and 0 < @group.guide - before.group.guide <= pace)
 
+  // The guide walks at the chosen pace, and takes stairs at half of it, rounded up.
+  claim if choice is :walk(pace) {
+    @route.is_full_stride(before.group.guide, @group.guide, pace, (pace + 1) / 2, before.time)
+  }
+
+  claim if succeeds { @is_outcome(before, choice, result) }
+
   // The guide never loses someone whom they've just counted.
   claim every guest in before.head_count() { not @group.walkers[guest].is_lost() }
 
@@ -139,6 +146,19 @@ export fn Tour.step(edit self, choice: Choice) -> Outcome fails NoSuchPassage {
 
   @time += 1
   outcome
+}
+
+// What the game is told of a choice is what happened.
+spec fn Tour.is_outcome(self, before: Tour, choice: Choice, outcome: Outcome) -> Bool {
+  from = before.group.guide
+  match outcome {
+    :walked => choice is :walk(_) and @group.guide > from
+    :held_at_light => choice is :walk(_) and @route.is_red_at(from, before.time)
+    :at_end => choice is :walk(_) and from == @route.length
+    :waited => choice is :wait
+    :spoke => choice is :speak(_) and @telling.unfinished is not none
+    :finished_passage => choice is :speak(_) and @telling.unfinished is none
+  }
 }
 
 spec fn Tour.would_hear(self, guest: Size, line: Line, choice: Choice) -> Bool {

@@ -29,6 +29,13 @@ test "the guide waits for green, takes stairs at half pace and stops at the end"
   expect tour.step(:walk(120)) == :at_end
 }
 
+test "the guide's pace on stairs is rounded up, so even the slowest makes headway" {
+  for (pace, climbed) in [(1, 1), (2, 1), (121, 61)] {
+    var tour = silent_tour([Stretch { length: 500, ground: :stairs }], [])
+    expect tour.step(:walk(pace)) == :walked and tour.scene().guide == climbed
+  }
+}
+
 test "guests walk at their own paces, and gather behind a guide who waits" {
   var tour = silent_tour([Stretch { length: 5000 }], [Guest { pace: 200 }, Guest { pace: 50 }])
   tour.keep_on(:walk(100), 10)
@@ -43,6 +50,16 @@ test "stairs slow each guest to their own pace for stairs" {
   var tour = silent_tour([Stretch { length: 5000, ground: :stairs }], guests)
   tour.keep_on(:walk(400), 11)
   expect tour.places() == [700, 200] and tour.activities() == [:on_stairs, :on_stairs]
+}
+
+test "a guest who's quicker on stairs keeps each pace to its own ground" {
+  stretches = [Stretch { length: 100 }, Stretch { length: 5000, ground: :stairs }]
+  var tour = silent_tour(stretches, [Guest { pace: 40, stair_pace: 90 }])
+  tour.keep_on(:walk(400), 3)
+  expect tour.places() == [60] and tour.activities() == [:walking]
+
+  tour.keep_on(:walk(400), 3)
+  expect tour.places() == [280] and tour.activities() == [:on_stairs]
 }
 
 test "a light that changes splits the group until it's green again" {
