@@ -64,7 +64,7 @@ pub fn Group.move_guests(edit self, route: Route, time: Size) {
   proved require @guide <= route.length
   claim @guide == old @guide and identical(@guests, old @guests)
   claim every index, next in @walkers {
-    (old self).is_lost_by_rule(route, index, next)
+    (old self).is_lost_by_rule(route, index, next, time)
       and (old self).is_fair_step(route, index, next, time)
   }
 
@@ -137,12 +137,20 @@ spec fn can_follow(route: Route, from: Int, other: Walker) -> Bool {
 }
 
 // A guest gets lost exactly when they're at a junction and can see nobody to follow, and then
-// stays as they are.
-pub spec fn Group.is_lost_by_rule(self, route: Route, index: Int, next: Walker) -> Bool {
+// stays as they are. Their wrong turn names that junction and that second.
+pub spec fn Group.is_lost_by_rule(
+  self,
+  route: Route,
+  index: Int,
+  next: Walker,
+  time: Size,
+) -> Bool {
   now = @walkers[index]
   if now.is_lost() { return next == now }
   next.is_lost() == (route.has_junction(now.place) and not @offers_leader(route, now.place))
-    and (not next.is_lost() or next.place == now.place)
+    and if next.activity is :lost(turn) {
+      next.place == now.place and route.is_junction(turn.stretch, now.place) and turn.time == time
+    }
 }
 
 // A guest only goes forward, at no more than their own pace for the ground, and stops for lights
@@ -159,7 +167,7 @@ pub spec fn Group.is_fair_step(self, route: Route, index: Int, next: Walker, tim
 fn Group.next_walker(self, route: Route, index: Size, blocker: Place, time: Size) -> Walker {
   proved require index < @walkers.size and @guide <= route.length
   claim result.place <= @guide
-  claim @is_lost_by_rule(route, index, result) and @is_fair_step(route, index, result, time)
+  claim @is_lost_by_rule(route, index, result, time) and @is_fair_step(route, index, result, time)
 
   guest = @guests[index]
   walker = @walkers[index]

@@ -190,6 +190,11 @@ pub spec fn Route.has_junction(self, place: Int) -> Bool {
   any leg in @legs { leg.stretch.ends_in_junction and leg.end == place }
 }
 
+// The stretch at this position in the route ends in a junction at `place`.
+pub spec fn Route.is_junction(self, stretch: Int, place: Int) -> Bool {
+  @legs.get(stretch) is some(leg) and leg.stretch.ends_in_junction and leg.end == place
+}
+
 pub spec fn Route.is_red_at(self, place: Int, time: Size) -> Bool {
   any leg in @legs { leg.stops(place, time) }
 }

@@ -50,6 +50,13 @@ pub data LostGuest { guest: Size, turn: WrongTurn }
 // A tour that's under way.
 pub type Tour { route: Route, group: Group, telling: Telling, time: Size = 0 }
   claim @group.guide <= @route.length
+  // A lost guest left by a junction, which the guide can never see again.
+  claim every walker in @group.walkers {
+    if walker.activity is :lost(turn) {
+      @route.is_junction(turn.stretch, walker.place)
+        and not can_see(@route, walker.place, @group.guide)
+    }
+  }
 
 // Begins a tour, with everyone at the start of the route.
 export fn Tour.new(stretches: [Stretch], guests: [Guest], stories: [Story]) -> Tour fails BadRoute {
@@ -104,7 +111,9 @@ export fn Tour.step(edit self, choice: Choice) -> Outcome fails NoSuchPassage {
 
   // Guests get lost only at a junction with nobody to follow, and everyone obeys the lights.
   claim if succeeds {
-    every guest, next in @group.walkers { before.group.is_lost_by_rule(@route, guest, next) }
+    every guest, next in @group.walkers {
+      before.group.is_lost_by_rule(@route, guest, next, before.time)
+    }
   }
 
   claim if succeeds {
@@ -197,9 +206,12 @@ fn Tour.walk(edit self, pace: Pace) -> Outcome {
 // Returns the guests whom the guide can see now, in order. Counting takes no time.
 export fn Tour.head_count(self) -> List<Size> {
   claim result == range_list(0, @group.walkers.size).filter(guest => @guide_sees(guest))
+  claim every guest in result { not @group.walkers[guest].is_lost() }
 
   var seen = List<Size>()
   for guest, walker in @group.walkers {
+    invariant seen == range_list(0, guest).filter(other => @guide_sees(other))
+
     if not walker.is_lost() and @group.guide <= horizon(@route, walker.place) { seen.push(guest) }
   }
 
@@ -207,8 +219,7 @@ export fn Tour.head_count(self) -> List<Size> {
 }
 
 spec fn Tour.guide_sees(self, guest: Int) -> Bool {
-  walker = @group.walkers[guest]
-  not walker.is_lost() and can_see(@route, walker.place, @group.guide)
+  can_see(@route, @group.walkers[guest].place, @group.guide)
 }
 
 // Returns the guests who are more than `allowed` centimeters behind the guide, furthest back first.
@@ -228,8 +239,25 @@ export fn Tour.stragglers(self, allowed: Size) -> List<Straggler> {
 
 // Returns every wrong turn so far, earliest first.
 export fn Tour.wrong_turns(self) -> List<LostGuest> {
+  // Each entry is a guest's own wrong turn, and each lost guest has one entry.
+  claim every entry in result {
+    @group.walkers.get(entry.guest) is some(walker) and walker.activity == :lost(entry.turn)
+  }
+
+  claim every guest, walker in @group.walkers {
+    result.count(entry => entry.guest == guest) == if walker.is_lost() { 1 } else { 0 }
+  }
+
+  // Ties are in the order of the guest list.
+  claim every j in 0..result.size, i in 0..j {
+    (result[i].turn.time, result[i].guest) < (result[j].turn.time, result[j].guest)
+  }
+
   var lost = List<LostGuest>()
   for guest, walker in @group.walkers {
+    invariant every entry in lost { entry.guest < guest }
+    invariant every j in 0..lost.size, i in 0..j { lost[i].guest < lost[j].guest }
+
     if walker.activity is :lost(turn) { lost.push(LostGuest { guest, turn }) }
   }
 
