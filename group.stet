@@ -103,9 +103,7 @@ pub fn Group.leader(self, route: Route, from: Place) -> Leader? {
   proved require from <= @guide <= route.length
   claim (result == some(:guide)) == can_see(route, from, @guide)
   claim (result is not none) == @offers_leader(route, from)
-  claim if result is some(:guest(index)) {
-    index < @walkers.size and can_follow(route, from, @walkers[index])
-  }
+  claim @is_leader(route, from, result)
 
   furthest = horizon(route, from)
   if @guide <= furthest { return :guide }
@@ -115,7 +113,12 @@ pub fn Group.leader(self, route: Route, from: Place) -> Leader? {
     invariant match leader {
       none => best == from
         and every other in @walkers[..index] { not can_follow(route, from, other) }
-      some(:guest(at)) => at < index and best > from and can_follow(route, from, @walkers[at])
+      some(:guest(at)) => at < index
+        and best == @walkers[at].place
+        and can_follow(route, from, @walkers[at])
+        and every other in @walkers[..index] {
+          if can_follow(route, from, other) { other.place <= best }
+        }
       some(:guide) => false
     }
 
@@ -125,6 +128,20 @@ pub fn Group.leader(self, route: Route, from: Place) -> Leader? {
   }
 
   leader
+}
+
+// Someone at `from` can see this leader, and nobody better to follow.
+pub spec fn Group.is_leader(self, route: Route, from: Int, leader: Leader?) -> Bool {
+  match leader {
+    none => not @offers_leader(route, from)
+    some(:guide) => can_see(route, from, @guide)
+    some(:guest(index)) => not can_see(route, from, @guide)
+      and @walkers.get(index) is some(ahead)
+      and can_follow(route, from, ahead)
+      and every other in @walkers {
+        if can_follow(route, from, other) { other.place <= ahead.place }
+      }
+  }
 }
 
 // Someone at `from` can see somebody to follow.

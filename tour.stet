@@ -2,7 +2,7 @@
 
 must only panic explicitly
 
-import ./group { Activity, Group, Guest, Leader, WrongTurn }
+import ./group { Activity, Group, Guest, Leader, Walker, WrongTurn }
 import ./route { BadRoute, Decibels, Pace, Place, Route, Stretch }
 import ./sight { can_see, horizon }
 import ./sound { can_hear, is_within_earshot }
@@ -225,8 +225,28 @@ spec fn Tour.guide_sees(self, guest: Int) -> Bool {
 // Returns the guests who are more than `allowed` centimeters behind the guide, furthest back first.
 // Those who are lost are in `wrong_turns` instead.
 export fn Tour.stragglers(self, allowed: Size) -> List<Straggler> {
+  // Each entry is true of its guest, and each guest who's that far behind has one entry.
+  claim every entry in result {
+    @group.walkers.get(entry.guest) is some(walker)
+      and entry.behind == @group.guide - walker.place
+      and entry.activity == walker.activity
+  }
+
+  claim every guest, walker in @group.walkers {
+    result.count(entry => entry.guest == guest)
+      == if not walker.is_lost() and walker.place + allowed < @group.guide { 1 } else { 0 }
+  }
+
+  // Ties are in the order of the guest list.
+  claim every j in 0..result.size, i in 0..j {
+    (-result[i].behind, result[i].guest) < (-result[j].behind, result[j].guest)
+  }
+
   var stragglers = List<Straggler>()
   for guest, walker in @group.walkers {
+    invariant every entry in stragglers { entry.guest < guest }
+    invariant every j in 0..stragglers.size, i in 0..j { stragglers[i].guest < stragglers[j].guest }
+
     behind = @group.guide - walker.place
     if not walker.is_lost() and behind > allowed {
       stragglers.push(Straggler { guest, behind, activity: walker.activity })
@@ -281,6 +301,12 @@ export fn Tour.heard(self) -> List<List<Heard>> {
 
 // Returns where everyone is now.
 export fn Tour.scene(self) -> Scene {
+  claim result.time == @time and result.guide == @group.guide
+  claim result.guests.size == @group.walkers.size
+  claim every guest, figure in result.guests { @is_drawn_as(@group.walkers[guest], figure) }
+  claim result.red_lights
+    == range_list(0, @route.legs.size).filter(index => @route.legs[index].is_red(@time))
+
   guests = @group.walkers.map(walker => Figure {
     place: walker.place,
     activity: walker.activity,
@@ -293,4 +319,14 @@ export fn Tour.scene(self) -> Scene {
   }
 
   Scene { time: @time, guide: @group.guide, guests, red_lights }
+}
+
+spec fn Tour.is_drawn_as(self, walker: Walker, figure: Figure) -> Bool {
+  figure.place == walker.place
+    and figure.activity == walker.activity
+    and if walker.is_lost() {
+      figure.following is none
+    } else {
+      @group.is_leader(@route, walker.place, figure.following)
+    }
 }

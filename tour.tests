@@ -79,6 +79,16 @@ test "a light that changes splits the group until it's green again" {
   expect tour.places() == [1920, 550]
 }
 
+test "the scene lists every light that's red" {
+  reds = [1, 3, 2].map(red => Light { green: 1, red, offset: 1 })
+  crossings = reds.map(light => Stretch { length: 100, ground: :crossing(light) })
+  var tour = silent_tour([Stretch { length: 100 }] + crossings, [])
+  expect tour.scene().red_lights == [1, 2, 3]
+
+  tour.keep_on(:wait, 1)
+  expect tour.scene().red_lights == [2, 3]
+}
+
 test "a guest who can't see the guide follows the furthest guest in sight" {
   guests = [Guest { pace: 10 }, Guest { pace: 50 }, Guest { pace: 80 }, Guest { pace: 200 }]
   var tour = silent_tour([Stretch { length: 9000, abreast: 4, sight: 1000 }], guests)
@@ -233,6 +243,24 @@ test "stragglers come furthest first, and stop being stragglers once they're los
 
   tour.keep_on(:wait, 6)
   expect tour.stragglers(0).map(straggler => straggler.guest) == [1]
+}
+
+test "each straggler is reported with what they're doing" {
+  stretches = [
+    Stretch { length: 200, abreast: 9, windows: [Window { at: 50, wares: "books" }] },
+    Stretch { length: 100, abreast: 9, ground: :stairs },
+    Stretch { length: 1000, ground: :crossing(Light { green: 3, red: 60 }) },
+  ]
+
+  guests = [Guest {}, Guest { stair_pace: 1 }, fond_of("books", 60), Guest { pace: 1 }]
+  var tour = silent_tour(stretches, guests)
+  tour.keep_on(:walk(1000), 10)
+  expect tour.stragglers(0) == [
+    Straggler { guest: 3, behind: 1291, activity: :walking },
+    Straggler { guest: 2, behind: 1250, activity: :browsing(52) },
+    Straggler { guest: 1, behind: 1093, activity: :on_stairs },
+    Straggler { guest: 0, behind: 1000, activity: :at_red_light },
+  ]
 }
 
 // At 72 dB over 60 dB of noise, a voice carries 4 m.
