@@ -66,7 +66,10 @@ pub fn Group.move_guests(edit self, route: Route, time: Size) {
   claim every index, next in @walkers {
     (old self).is_lost_by_rule(route, index, next, time)
       and (old self).is_fair_step(route, index, next, time)
+      and (old self).keeps_file(route, index, next)
   }
+
+  claim (old self).keeps_order(route, self)
 
   blockers = @blockers(route)
   @walkers =
@@ -75,26 +78,90 @@ pub fn Group.move_guests(edit self, route: Route, time: Size) {
 
 // Returns, for each guest, the place of the person whom they have to stay behind. Where three fit
 // abreast that's the third guest ahead, so there's room to pass two, and in single file it's the
-// very next. Of guests who are level, the one who's first in the list goes first.
+// very next.
 fn Group.blockers(self, route: Route) -> List<Place> {
   claim result.size == @walkers.size
+  claim every index, blocker in result { @guards_file(route, index, blocker) }
 
-  var queue = List<(Size, Place)>()
-  for index, walker in @walkers {
-    // Someone at a window has stepped aside.
-    if walker.activity is not :lost(_) | :browsing(_) { queue.push((index, walker.place)) }
-  }
-
-  queue.sort_by(((_, place)) => -place)
-
+  queue = @queue()
   var blockers = List.filled(@walkers.size, @guide)
   for rank, (index, place) in queue {
+    invariant blockers.size == @walkers.size
+    invariant every done in 0..rank { @guards_file(route, queue[done].0, blockers[queue[done].0]) }
+
     if route.leg_ahead(place) is some(leg) and rank >= leg.stretch.abreast {
       blockers[index] = queue[rank - leg.stretch.abreast].1
     }
   }
 
   blockers
+}
+
+// Returns the guests who are in the queue and their places, from the front. Of guests who are
+// level, the one who's first in the list goes first.
+fn Group.queue(self) -> List<(Size, Place)> {
+  claim every entry in result {
+    @walkers.get(entry.0) is some(walker) and walker.is_queueing() and entry.1 == walker.place
+  }
+
+  claim every index, walker in @walkers {
+    if walker.is_queueing() {
+      any entry in result { entry.0 == index }
+    }
+  }
+
+  claim every j in 0..result.size, i in 0..j { @goes_before(result[i].0, result[j].0) }
+
+  var queue = List<(Size, Place)>()
+  for index, walker in @walkers {
+    invariant every entry in queue { entry.0 < index }
+    invariant every j in 0..queue.size, i in 0..j { queue[i].0 < queue[j].0 }
+
+    if walker.activity is not :lost(_) | :browsing(_) { queue.push((index, walker.place)) }
+  }
+
+  queue.sort_by(((_, place)) => -place)
+  queue
+}
+
+// Someone at a window has stepped aside, and someone who's lost has left the route.
+pub spec fn Walker.is_queueing(self) -> Bool {
+  @activity is :standing | :walking | :on_stairs | :at_red_light
+}
+
+// The first of these guests is in the queue, and has their turn before the second.
+spec fn Group.goes_before(self, first: Int, second: Int) -> Bool {
+  @walkers.get(first) is some(ahead)
+    and @walkers.get(second) is some(behind)
+    and ahead.is_queueing()
+    and (ahead.place > behind.place or (ahead.place == behind.place and first < second))
+}
+
+// If this guest is in single file, everyone who goes before them is at `blocker` or beyond.
+spec fn Group.guards_file(self, route: Route, index: Int, blocker: Int) -> Bool {
+  if @walkers.get(index) is some(walker)
+      and walker.is_queueing()
+      and route.is_single_file(walker.place) {
+    every other, ahead in @walkers {
+      if @goes_before(other, index) { blocker <= ahead.place }
+    }
+  }
+}
+
+// A guest in single file stands still, or keeps their distance from all who go before them.
+pub spec fn Group.keeps_file(self, route: Route, index: Int, next: Walker) -> Bool {
+  next.place == @walkers[index].place or @guards_file(route, index, next.place + gap)
+}
+
+// A guest in single file is still behind everyone who was ahead of them and hadn't stepped aside.
+pub spec fn Group.keeps_order(self, route: Route, after: Group) -> Bool {
+  every back, behind in @walkers {
+    every front, ahead in @walkers {
+      if route.is_single_file(behind.place) and ahead.is_queueing() and behind.place < ahead.place {
+        after.walkers[back].place < after.walkers[front].place
+      }
+    }
+  }
 }
 
 // Returns whom someone at `from` follows: the guide if in sight, or else the furthest guest ahead
@@ -184,6 +251,8 @@ pub spec fn Group.is_fair_step(self, route: Route, index: Int, next: Walker, tim
 fn Group.next_walker(self, route: Route, index: Size, blocker: Place, time: Size) -> Walker {
   proved require index < @walkers.size and @guide <= route.length
   claim result.place <= @guide
+  claim result.place == @walkers[index].place or result.place + gap <= blocker
+  claim if not @walkers[index].is_queueing() { result.place == @walkers[index].place }
   claim @is_lost_by_rule(route, index, result, time) and @is_fair_step(route, index, result, time)
 
   guest = @guests[index]

@@ -198,3 +198,7 @@ pub spec fn Route.is_junction(self, stretch: Int, place: Int) -> Bool {
 pub spec fn Route.is_red_at(self, place: Int, time: Size) -> Bool {
   any leg in @legs { leg.stops(place, time) }
 }
+
+pub spec fn Route.is_single_file(self, place: Int) -> Bool {
+  any leg in @legs { leg.holds(place) and leg.stretch.abreast == 1 }
+}

@@ -122,6 +122,13 @@ export fn Tour.step(edit self, choice: Choice) -> Outcome fails NoSuchPassage {
     }
   }
 
+  // In single file guests go in turn and keep their distance, so nobody overtakes.
+  claim if succeeds {
+    every guest, next in @group.walkers { before.group.keeps_file(@route, guest, next) }
+  }
+
+  claim before.group.keeps_order(@route, @group)
+
   claim @route.obeys_lights(before.group.guide, @group.guide, before.time)
 
   // The guide stands still except to walk, and never goes back.
