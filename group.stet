@@ -1,7 +1,7 @@
 // How the guests move. In each second they all act on where everyone was when it began, so nobody
 // reacts faster for coming earlier in the list.
 
-import ./route { Decibels, Pace, Place, Route, Seconds }
+import ./route { Decibels, Pace, Place, Route, Seconds, Window }
 import ./sight { can_see, horizon }
 
 // How many centimeters a guest keeps behind the person in front.
@@ -67,6 +67,7 @@ pub fn Group.move_guests(edit self, route: Route, time: Size) {
     (old self).is_lost_by_rule(route, index, next, time)
       and (old self).is_fair_step(route, index, next, time)
       and (old self).keeps_file(route, index, next)
+      and (old self).heeds_windows(route, index, next)
   }
 
   claim (old self).keeps_order(route, self)
@@ -248,9 +249,56 @@ pub spec fn Group.is_fair_step(self, route: Route, index: Int, next: Walker, tim
     and route.skips_no_junction(from, next.place)
 }
 
+// A guest stays at a window until their time there is up, and otherwise stops at just those windows
+// that tempt them.
+pub spec fn Group.heeds_windows(self, route: Route, index: Int, next: Walker) -> Bool {
+  now = @walkers[index]
+  if next.is_lost() { return true }
+  if now.activity is :browsing(left) {
+    return next.place == now.place and match next.activity {
+      :browsing(still) => still == left - 1
+      :standing => left == 1
+      else => false
+    }
+  }
+
+  stops_when_tempted(route, @guests[index], now.place, next)
+}
+
+// On the way from `from`, a guest passes no window that tempts them. They browse exactly when they
+// reach one, and for as long as the most tempting one in that place keeps them.
+spec fn stops_when_tempted(route: Route, guest: Guest, from: Int, next: Walker) -> Bool {
+  :browsing(stay) = next.activity else return is_untempted(route, guest, from, next.place)
+  from < next.place
+    and is_untempted(route, guest, from, next.place - 1)
+    and any leg in route.legs {
+      any window in leg.stretch.windows {
+        leg.start + window.at == next.place and stay_at(guest, window) == stay
+      }
+    }
+    and every leg in route.legs {
+      every window in leg.stretch.windows {
+        if leg.start + window.at == next.place { stay_at(guest, window) <= stay }
+      }
+    }
+}
+
+spec fn is_untempted(route: Route, guest: Guest, from: Int, to: Int) -> Bool {
+  every leg in route.legs {
+    every window in leg.stretch.windows {
+      if from < leg.start + window.at <= to { stay_at(guest, window) == 0 }
+    }
+  }
+}
+
+spec fn stay_at(guest: Guest, window: Window) -> Int {
+  if guest.temptations.get(window.wares) is some(seconds) { seconds } else { 0 }
+}
+
 fn Group.next_walker(self, route: Route, index: Size, blocker: Place, time: Size) -> Walker {
   proved require index < @walkers.size and @guide <= route.length
   claim result.place <= @guide
+  claim @heeds_windows(route, index, result)
   claim result.place == @walkers[index].place or result.place + gap <= blocker
   claim if not @walkers[index].is_queueing() { result.place == @walkers[index].place }
   claim @is_lost_by_rule(route, index, result, time) and @is_fair_step(route, index, result, time)
@@ -281,11 +329,30 @@ fn Group.next_walker(self, route: Route, index: Size, blocker: Place, time: Size
 // Stops a guest at the first tempting window that their step reaches, if there is one. Of several
 // in one place, the most tempting counts.
 fn stop_at_window(route: Route, guest: Guest, from: Place, to: Place) -> Walker? {
-  claim if result is some(stop) { from < stop.place <= to and not stop.is_lost() }
+  proved require to <= route.length and every leg in route.legs { not (from < leg.end < to) }
+  claim if result is some(stop) { from < stop.place <= to and stop.activity is :browsing(_) }
+  claim match result {
+    some(stop) => stops_when_tempted(route, guest, from, stop)
+    none => is_untempted(route, guest, from, to)
+  }
 
   leg = try route.leg_ahead(from)
   var stops = List<(Place, Seconds)>()
-  for window in leg.stretch.windows {
+  for index, window in leg.stretch.windows {
+    invariant every stop in stops {
+      from < stop.0 <= to and any seen in leg.stretch.windows {
+        leg.start + seen.at == stop.0 and stay_at(guest, seen) == stop.1
+      }
+    }
+
+    invariant every seen in leg.stretch.windows[..index] {
+      if from < leg.start + seen.at <= to and stay_at(guest, seen) > 0 {
+        any stop in stops {
+          leg.start + seen.at == stop.0 and stay_at(guest, seen) == stop.1
+        }
+      }
+    }
+
     place = leg.start + window.at
     if from < place <= to and guest.temptations.get(window.wares) is some(seconds) {
       stops.push((place, seconds))
@@ -293,6 +360,8 @@ fn stop_at_window(route: Route, guest: Guest, from: Place, to: Place) -> Walker?
   }
 
   (place, seconds) = try stops.min_by(((at, stay)) => (at, -stay))
+  prove every stop in stops { place < stop.0 or (place == stop.0 and stop.1 <= seconds) }
+  prove any stop in stops { stop.0 == place and stop.1 == seconds }
   Walker { place, activity: :browsing(seconds) }
 }
 

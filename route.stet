@@ -80,6 +80,9 @@ pub type Route { pub readonly legs: List<Leg>, pub readonly length: Place }
   claim every i, leg in @legs {
     leg.start == if i == 0 { 0 } else { @legs[i - 1].end }
   }
+  claim every leg in @legs {
+    every window in leg.stretch.windows { leg.start + window.at <= leg.end }
+  }
   claim @legs.size > 0 and @legs[@legs.size - 1].end == @length
 
 pub fn Route.new(stretches: [Stretch]) -> Route fails BadRoute {

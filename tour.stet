@@ -122,6 +122,11 @@ export fn Tour.step(edit self, choice: Choice) -> Outcome fails NoSuchPassage {
     }
   }
 
+  // Guests stop at the windows that tempt them, and at no others.
+  claim if succeeds {
+    every guest, next in @group.walkers { before.group.heeds_windows(@route, guest, next) }
+  }
+
   // In single file guests go in turn and keep their distance, so nobody overtakes.
   claim if succeeds {
     every guest, next in @group.walkers { before.group.keeps_file(@route, guest, next) }

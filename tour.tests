@@ -227,6 +227,20 @@ test "windows tempt in the order they're reached, and the best of those in one p
   expect tour.places() == [60] and tour.activities() == [:browsing(1)]
 }
 
+test "a window is placed from the start of its own stretch, and may be at its very end" {
+  windows = [Window { at: 250, wares: "books" }, Window { at: 400, wares: "books" }]
+  stretches = [Stretch { length: 300 }, Stretch { length: 400, windows }, Stretch { length: 900 }]
+  var tour = silent_tour(stretches, [fond_of("books", 2)])
+  tour.keep_on(:walk(500), 7)
+  expect tour.places() == [550] and tour.activities() == [:browsing(2)]
+
+  tour.keep_on(:wait, 4)
+  expect tour.places() == [700] and tour.activities() == [:browsing(2)]
+
+  tour.keep_on(:wait, 3)
+  expect tour.places() == [800] and tour.activities() == [:walking]
+}
+
 test "a guest who can only see a window shopper waits behind them" {
   street = Stretch { length: 9000, sight: 1000, windows: [Window { at: 500, wares: "books" }] }
   var tour = silent_tour([street], [fond_of("books", 60), Guest { pace: 50 }])
