@@ -68,6 +68,8 @@ pub fn Group.move_guests(edit self, route: Route, time: Size) {
       and (old self).is_fair_step(route, index, next, time)
       and (old self).keeps_file(route, index, next)
       and (old self).heeds_windows(route, index, next)
+      and (old self).walks_on(route, index, next, time)
+      and (old self).is_true_activity(route, index, next, time)
   }
 
   claim (old self).keeps_order(route, self)
@@ -83,11 +85,13 @@ pub fn Group.move_guests(edit self, route: Route, time: Size) {
 fn Group.blockers(self, route: Route) -> List<Place> {
   claim result.size == @walkers.size
   claim every index, blocker in result { @guards_file(route, index, blocker) }
+  claim every index, blocker in result { @is_someone_ahead(index, blocker) }
 
   queue = @queue()
   var blockers = List.filled(@walkers.size, @guide)
   for rank, (index, place) in queue {
     invariant blockers.size == @walkers.size
+    invariant every guest, blocker in blockers { @is_someone_ahead(guest, blocker) }
     invariant every done in 0..rank { @guards_file(route, queue[done].0, blockers[queue[done].0]) }
 
     if route.leg_ahead(place) is some(leg) and rank >= leg.stretch.abreast {
@@ -295,10 +299,49 @@ spec fn stay_at(guest: Guest, window: Window) -> Int {
   if guest.temptations.get(window.wares) is some(seconds) { seconds } else { 0 }
 }
 
+// A guest who isn't lost or at a window takes a full stride, unless they've come up behind
+// somebody.
+pub spec fn Group.walks_on(self, route: Route, index: Int, next: Walker, time: Size) -> Bool {
+  guest = @guests[index]
+  now = @walkers[index]
+  if now.is_queueing() and next.is_queueing() {
+    route.is_full_stride(now.place, next.place, guest.pace, guest.stair_pace, time)
+      or @is_someone_ahead(index, next.place + gap)
+  }
+}
+
+// The guide, or another guest who's still on the route, is between this guest and `limit`.
+spec fn Group.is_someone_ahead(self, index: Int, limit: Int) -> Bool {
+  @guide <= limit or any other, ahead in @walkers {
+    other != index and not ahead.is_lost() and @walkers[index].place <= ahead.place <= limit
+  }
+}
+
+// What a guest is said to be doing is what they did in this second.
+pub spec fn Group.is_true_activity(
+  self,
+  route: Route,
+  index: Int,
+  next: Walker,
+  time: Size,
+) -> Bool {
+  now = @walkers[index]
+  has_moved = next.place > now.place
+  match next.activity {
+    :walking => has_moved and not route.has_stairs(now.place)
+    :on_stairs => has_moved and route.has_stairs(now.place)
+    :at_red_light => not has_moved and route.is_red_at(now.place, time)
+    :standing => not has_moved and not (now.is_queueing() and route.is_red_at(now.place, time))
+    // `heeds_windows` and `is_lost_by_rule` cover these.
+    :browsing(_) | :lost(_) => true
+  }
+}
+
 fn Group.next_walker(self, route: Route, index: Size, blocker: Place, time: Size) -> Walker {
   proved require index < @walkers.size and @guide <= route.length
   claim result.place <= @guide
-  claim @heeds_windows(route, index, result)
+  claim @heeds_windows(route, index, result) and @is_true_activity(route, index, result, time)
+  claim if @is_someone_ahead(index, blocker) { @walks_on(route, index, result, time) }
   claim result.place == @walkers[index].place or result.place + gap <= blocker
   claim if not @walkers[index].is_queueing() { result.place == @walkers[index].place }
   claim @is_lost_by_rule(route, index, result, time) and @is_fair_step(route, index, result, time)

@@ -205,3 +205,7 @@ pub spec fn Route.is_red_at(self, place: Int, time: Size) -> Bool {
 pub spec fn Route.is_single_file(self, place: Int) -> Bool {
   any leg in @legs { leg.holds(place) and leg.stretch.abreast == 1 }
 }
+
+pub spec fn Route.has_stairs(self, place: Int) -> Bool {
+  any leg in @legs { leg.holds(place) and leg.stretch.ground is :stairs }
+}

@@ -122,6 +122,14 @@ export fn Tour.step(edit self, choice: Choice) -> Outcome fails NoSuchPassage {
     }
   }
 
+  // No guest hangs back without a reason, and each is said to be doing what they did.
+  claim if succeeds {
+    every guest, next in @group.walkers {
+      before.group.walks_on(@route, guest, next, before.time)
+        and before.group.is_true_activity(@route, guest, next, before.time)
+    }
+  }
+
   // Guests stop at the windows that tempt them, and at no others.
   claim if succeeds {
     every guest, next in @group.walkers { before.group.heeds_windows(@route, guest, next) }
