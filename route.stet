@@ -86,6 +86,7 @@ pub type Route { pub readonly legs: List<Leg>, pub readonly length: Place }
   claim @legs.size > 0 and @legs[@legs.size - 1].end == @length
 
 pub fn Route.new(stretches: [Stretch]) -> Route fails BadRoute {
+  claim succeeds == is_walkable(stretches)
   claim if succeeds { result.is_laid_from(stretches) }
 
   if stretches.is_empty() { fail :empty }
@@ -101,6 +102,14 @@ pub fn Route.new(stretches: [Stretch]) -> Route fails BadRoute {
   Route { legs, length: start }
 }
 
+pub spec fn is_walkable(stretches: [Stretch]) -> Bool {
+  stretches.size > 0
+    and stretches.sum(stretch => stretch.length) <= max_distance
+    and every stretch in stretches {
+      every window in stretch.windows { window.at <= stretch.length }
+    }
+}
+
 // The route is these stretches, end to end and in order.
 pub spec fn Route.is_laid_from(self, stretches: [Stretch]) -> Bool {
   @legs.size == stretches.size and every i, leg in @legs {
@@ -109,8 +118,18 @@ pub spec fn Route.is_laid_from(self, stretches: [Stretch]) -> Bool {
 }
 
 pub fn Leg.is_red(self, time: Size) -> Bool {
+  claim if result { @stretch.ground is :crossing(_) }
+
   :crossing(light) = @stretch.ground else return false
   (time + light.offset) % (light.green + light.red) >= light.green
+}
+
+// In each of its cycles a light is green for its first seconds, and red for the rest.
+pub proof fn light_keeps_time(leg: Leg, light: Light, time: Size, cycles: Size, second: Size) {
+  require leg.stretch.ground == :crossing(light), second < light.green + light.red
+  require time + light.offset == cycles * (light.green + light.red) + second
+
+  claim leg.is_red(time) == (second >= light.green)
 }
 
 // Returns the leg that someone at `place` would walk on next, or none at the end of the route.

@@ -3,7 +3,7 @@
 must only panic explicitly
 
 import ./group { Activity, Group, Guest, Leader, Walker, WrongTurn }
-import ./route { BadRoute, Decibels, Pace, Place, Route, Stretch }
+import ./route { BadRoute, Decibels, Pace, Place, Route, Stretch, is_walkable }
 import ./sight { can_see, horizon }
 import ./sound { can_hear, is_within_earshot }
 import ./stories { Heard, Line, NoSuchPassage, Story, Telling }
@@ -60,11 +60,15 @@ pub type Tour { route: Route, group: Group, telling: Telling, time: Size = 0 }
 
 // Begins a tour, with everyone at the start of the route.
 export fn Tour.new(stretches: [Stretch], guests: [Guest], stories: [Story]) -> Tour fails BadRoute {
+  claim succeeds == is_walkable(stretches)
   claim if succeeds {
-    result.telling.heard.is_empty()
+    result.time == 0
+      and result.telling.heard.is_empty()
       and result.telling.unfinished is none
       and result.group.guide == 0
-      and every walker in result.group.walkers { not walker.is_lost() }
+      and every walker in result.group.walkers {
+        walker == Walker { place: 0, activity: :standing }
+      }
   }
 
   // The rules are applied to just what the game supplied.
