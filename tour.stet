@@ -1,4 +1,5 @@
-// Walks a sightseeing group along a route, one second at a time.
+// Walks a sightseeing group along a route, one second at a time. Every export says `uses nothing`,
+// which rules out clocks and chance, so the same choices always give the same tour.
 
 must only panic explicitly
 
@@ -59,7 +60,8 @@ pub type Tour { route: Route, group: Group, telling: Telling, time: Size = 0 }
   }
 
 // Begins a tour, with everyone at the start of the route.
-export fn Tour.new(stretches: [Stretch], guests: [Guest], stories: [Story]) -> Tour fails BadRoute {
+export fn Tour.new(stretches: [Stretch], guests: [Guest], stories: [Story]) -> Tour fails BadRoute
+    uses nothing {
   claim succeeds == is_walkable(stretches)
   claim if succeeds {
     result.time == 0
@@ -82,7 +84,7 @@ export fn Tour.new(stretches: [Stretch], guests: [Guest], stories: [Story]) -> T
 }
 
 // Plays one second.
-export fn Tour.step(edit self, choice: Choice) -> Outcome fails NoSuchPassage {
+export fn Tour.step(edit self, choice: Choice) -> Outcome fails NoSuchPassage uses nothing {
   spec before = old self
 
   // Only a passage that doesn't exist is refused, and that changes nothing.
@@ -228,7 +230,7 @@ fn Tour.walk(edit self, pace: Pace) -> Outcome {
 }
 
 // Returns the guests whom the guide can see now, in order. Counting takes no time.
-export fn Tour.head_count(self) -> List<Size> {
+export fn Tour.head_count(self) -> List<Size> uses nothing {
   claim result == range_list(0, @group.walkers.size).filter(guest => @guide_sees(guest))
   claim every guest in result { not @group.walkers[guest].is_lost() }
 
@@ -248,7 +250,7 @@ spec fn Tour.guide_sees(self, guest: Int) -> Bool {
 
 // Returns the guests who are more than `allowed` centimeters behind the guide, furthest back first.
 // Those who are lost are in `wrong_turns` instead.
-export fn Tour.stragglers(self, allowed: Size) -> List<Straggler> {
+export fn Tour.stragglers(self, allowed: Size) -> List<Straggler> uses nothing {
   // Each entry is true of its guest, and each guest who's that far behind has one entry.
   claim every entry in result {
     @group.walkers.get(entry.guest) is some(walker)
@@ -282,7 +284,7 @@ export fn Tour.stragglers(self, allowed: Size) -> List<Straggler> {
 }
 
 // Returns every wrong turn so far, earliest first.
-export fn Tour.wrong_turns(self) -> List<LostGuest> {
+export fn Tour.wrong_turns(self) -> List<LostGuest> uses nothing {
   // Each entry is a guest's own wrong turn, and each lost guest has one entry.
   claim every entry in result {
     @group.walkers.get(entry.guest) is some(walker) and walker.activity == :lost(entry.turn)
@@ -310,7 +312,7 @@ export fn Tour.wrong_turns(self) -> List<LostGuest> {
 }
 
 // Returns how much of each story each guest has heard so far, as `heard[story][guest]`.
-export fn Tour.heard(self) -> List<List<Heard>> {
+export fn Tour.heard(self) -> List<List<Heard>> uses nothing {
   claim result.size == @telling.stories.size
   claim every story, row in result {
     row.size == @group.guests.size and every guest, tally in row {
@@ -324,7 +326,7 @@ export fn Tour.heard(self) -> List<List<Heard>> {
 }
 
 // Returns where everyone is now.
-export fn Tour.scene(self) -> Scene {
+export fn Tour.scene(self) -> Scene uses nothing {
   claim result.time == @time and result.guide == @group.guide
   claim result.guests.size == @group.walkers.size
   claim every guest, figure in result.guests { @is_drawn_as(@group.walkers[guest], figure) }
