@@ -26,3 +26,9 @@ test "a route that can't be walked is refused" {
   shop = Stretch { length: 500, windows: [Window { at: 500, wares: "hats" }] }
   expect Route.new([shop, Stretch { ..shop, length: 499 }]) fails :window_past_end(1)
 }
+
+test "a refusal says what's wrong with the route" {
+  expect "{BadRoute.empty}" == "the route has no stretches"
+  expect "{BadRoute.too_long}" == "the route is longer than 40,000 km"
+  expect "{BadRoute.window_past_end(3)}" == "stretch 3 has a window past its end"
+}

@@ -122,6 +122,48 @@ test "in single file nobody passes a guest who hasn't stepped aside" (seed: u32)
   })
 }
 
+// Returns how far a guest gets in the coming second if no window tempts them, as README.md words
+// it. This counts who's ahead, where the library sorts a queue.
+fn Setting.reach(self, scene: Scene, index: Size) -> Int {
+  figure = scene.guests[index]
+  from = figure.place
+  at = List.filled_by(@stretches.size, i => @end_of(i)).find_where(end => from < end)
+    else return from
+  stretch = @stretches[at]
+  if from == @end_of(at) - stretch.length and scene.red_lights.has(at) { return from }
+
+  var ahead = List<Int>()
+  for other, rival in scene.guests {
+    is_first = rival.place > from or (rival.place == from and other < index)
+    if is_first and rival.activity is not :lost(_) | :browsing(_) { ahead.push(rival.place) }
+  }
+
+  followed = if figure.following is some(:guest(other)) {
+    scene.guests[other].place
+  } else {
+    scene.guide
+  }
+
+  pace = if stretch.ground is :stairs { @guests[index].stair_pace } else { @guests[index].pace }
+  var to: Int = min(min(from + pace, @end_of(at)), followed - 80)
+  while to > from and ahead.count(place => place < to + 80) >= stretch.abreast { to -= 1 }
+  max(from, to)
+}
+
+test "guests go as far as their leader and the width of the street allow" (seed: u32) {
+  play_at_random(seed, (setting, before, tour) => {
+    for index, guest in tour.scene().guests {
+      if is_lost(guest) or before.guests[index].activity is :browsing(_) { continue }
+      reach = setting.reach(before, index)
+      expect if guest.activity is :browsing(_) {
+        guest.place <= reach
+      } else {
+        guest.place == reach
+      }
+    }
+  })
+}
+
 // Lost guests get no exception here: the junction that they left by is never in the guide's sight.
 test "a head count is of those in sight" (seed: u32) {
   play_at_random(seed, (setting, _, tour) => {

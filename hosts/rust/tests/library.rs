@@ -17,6 +17,30 @@ fn the_guide_walks_to_the_end() {
 }
 
 #[test]
+fn the_example_in_the_readme_gives_the_numbers_that_it_says() {
+    let slow = Guest {
+        pace: 70,
+        ..Guest::with_defaults()
+    };
+    let guests = [Guest::with_defaults(), slow];
+    let mut tour = Tour::new(&[street(5000)], &guests, &[Story { passages: vec![30] }]).unwrap();
+
+    while tour.step(&Choice::Walk(130)).unwrap() != Outcome::AtEnd {}
+    let stragglers = tour.stragglers(1000).unwrap();
+    assert_eq!(stragglers.len(), 1);
+    assert_eq!((stragglers[0].guest, stragglers[0].behind / 100), (1, 22));
+
+    let speak = Choice::Speak(Speech {
+        story: 0,
+        passage: 0,
+        voice: 72,
+    });
+    while tour.step(&speak).unwrap() != Outcome::FinishedPassage {}
+    let heard = &tour.heard().unwrap()[0];
+    assert_eq!((heard[0].seconds, heard[1].seconds), (30, 7));
+}
+
+#[test]
 fn a_bad_route_is_refused() {
     assert!(matches!(
         Tour::new(&[], &[], &[]),
