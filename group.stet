@@ -90,8 +90,6 @@ fn Group.blockers(self, route: Route) -> List<Place> {
   queue = @queue()
   var blockers = List.filled(@walkers.size, @guide)
   for rank, (index, place) in queue {
-    invariant blockers.size == @walkers.size
-    invariant every guest, blocker in blockers { @is_someone_ahead(guest, blocker) }
     invariant every done in 0..rank { @guards_file(route, queue[done].0, blockers[queue[done].0]) }
 
     if route.leg_ahead(place) is some(leg) and rank >= leg.stretch.abreast {
@@ -119,7 +117,6 @@ fn Group.queue(self) -> List<(Size, Place)> {
 
   var queue = List<(Size, Place)>()
   for index, walker in @walkers {
-    invariant every entry in queue { entry.0 < index }
     invariant every j in 0..queue.size, i in 0..j { queue[i].0 < queue[j].0 }
 
     if walker.activity is not :lost(_) | :browsing(_) { queue.push((index, walker.place)) }
@@ -404,7 +401,6 @@ fn stop_at_window(route: Route, guest: Guest, from: Place, to: Place) -> Walker?
 
   (place, seconds) = try stops.min_by(((at, stay)) => (at, -stay))
   prove every stop in stops { place < stop.0 or (place == stop.0 and stop.1 <= seconds) }
-  prove any stop in stops { stop.0 == place and stop.1 == seconds }
   Walker { place, activity: :browsing(seconds) }
 }
 

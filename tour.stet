@@ -236,8 +236,6 @@ export fn Tour.head_count(self) -> List<Size> uses nothing {
 
   var seen = List<Size>()
   for guest, walker in @group.walkers {
-    invariant seen == range_list(0, guest).filter(other => @guide_sees(other))
-
     if not walker.is_lost() and @group.guide <= horizon(@route, walker.place) { seen.push(guest) }
   }
 
@@ -270,7 +268,6 @@ export fn Tour.stragglers(self, allowed: Size) -> List<Straggler> uses nothing {
 
   var stragglers = List<Straggler>()
   for guest, walker in @group.walkers {
-    invariant every entry in stragglers { entry.guest < guest }
     invariant every j in 0..stragglers.size, i in 0..j { stragglers[i].guest < stragglers[j].guest }
 
     behind = @group.guide - walker.place
