@@ -248,6 +248,8 @@ pub spec fn Group.is_fair_step(self, route: Route, index: Int, next: Walker, tim
     and route.keeps_pace(from, next.place, guest.pace, guest.stair_pace)
     and route.obeys_lights(from, next.place, time)
     and route.skips_no_junction(from, next.place)
+    // Otherwise a guest could stride from a wide street past someone in a lane.
+    and route.stays_on_one_leg(from, next.place)
 }
 
 // A guest stays at a window until their time there is up, and otherwise stops at just those windows
@@ -369,7 +371,7 @@ fn Group.next_walker(self, route: Route, index: Size, blocker: Place, time: Size
 // Stops a guest at the first tempting window that their step reaches, if there is one. Of several
 // in one place, the most tempting counts.
 fn stop_at_window(route: Route, guest: Guest, from: Place, to: Place) -> Walker? {
-  proved require to <= route.length and every leg in route.legs { not (from < leg.end < to) }
+  proved require to <= route.length and route.stays_on_one_leg(from, to)
   claim if result is some(stop) { from < stop.place <= to and stop.activity is :browsing(_) }
   claim match result {
     some(stop) => stops_when_tempted(route, guest, from, stop)

@@ -204,6 +204,10 @@ pub spec fn Route.obeys_lights(self, from: Int, to: Int, time: Size) -> Bool {
   every leg in @legs { not (from <= leg.start < to and leg.is_red(time)) }
 }
 
+pub spec fn Route.stays_on_one_leg(self, from: Int, to: Int) -> Bool {
+  every leg in @legs { not (from < leg.end < to) }
+}
+
 pub spec fn Route.skips_no_junction(self, from: Int, to: Int) -> Bool {
   every leg in @legs { not (leg.stretch.ends_in_junction and from < leg.end < to) }
 }
