@@ -11,11 +11,11 @@
 3. Guests become lost only at a junction where they can see nobody to follow.
 4. A head count includes exactly those whom the guide can see.
 5. Nobody steps onto a crossing against a red light.
-6. No guest goes backward, outruns their own pace or passes the guide, and nobody overtakes in single file.
+6. No guest goes backward, outruns their own pace for the ground they're on or passes the guide, and nobody overtakes in single file.
 7. The same choices always give the same tour, and a choice that's refused changes nothing.
 
 ## Other rules
-- Everyone begins together at the start of the route. Of guests who are level in a queue, the one who's first in the list goes first.
+- Everyone begins together at the start of the route. Of guests who are level in a queue, the one who's first in the list goes first, even if another reached the mouth of a lane earlier.
 - Guests act on where everyone was when the second began, so a queue sets off one person at a time.
 - A second's walk ends at the end of a stretch or at a tempting window, and the rest of that second is lost.
 - The guide takes stairs at half the chosen pace, rounded up, and is never held up by guests.
@@ -26,4 +26,5 @@
 - A voice that's quieter than the noise plus a guest's hearing loss doesn't reach that guest at any distance.
 - The guide speaks standing still. Any other choice breaks a passage off, and it then starts again from its beginning. Passages may be told in any order.
 - A head count takes no time, and a lost guest isn't a straggler.
+- Stragglers who are equally far behind, and guests who got lost in the same second, are reported in the order of the guest list.
 - A route is refused if it's empty, is longer than 40,000 km or has a window past the end of its stretch. A passage, a light's phase and a stay at a window each last from a second to a day.

@@ -46,14 +46,24 @@ NOTES.md has the smaller rules.
 
 ## What's proved
 For every route, group and series of choices:
-- A guest hears a second of a passage exactly when it's spoken while they're within earshot and not lost. `heard()` counts each such second once, so it never exceeds the story's length.
-- A guest gets lost exactly when they're at a junction and can see nobody to follow. Nobody steps over a junction, and a guest who was in a head count isn't lost in the next second.
-- A head count has exactly the guests who are in the guide's sight and not lost.
-- Neither the guide nor a guest steps onto a crossing while its light is red.
-- No guest goes backward, passes the guide or walks faster than the greater of their two paces.
-- Of the choices whose numbers are in range, only speaking a passage that doesn't exist is refused, and that changes nothing.
+- **Hearing.** A guest hears a second of a passage exactly when it's spoken while they're within earshot and not lost. A passage is told in order, and starts again after any other choice, even another passage of the same story. `heard()` counts each second that was heard once, so it never exceeds the story's length.
+- **Getting lost.** A guest gets lost exactly when they're at a junction and can see nobody to follow. Nobody steps over a junction, and a guest who was in a head count isn't lost in the next second.
+- **Head counts.** A head count has exactly the guests who are in the guide's sight, and none of those is lost.
+- **Lights.** A light keeps its timing, and neither the guide nor a guest steps onto a crossing while it's red.
+- **The guide's pace.** The guide walks at the chosen pace, or half of it rounded up on stairs, and stops short only at a red light or the end of a stretch.
+- **The guests' paces.** No guest goes backward, passes the guide or outruns their own pace for the ground they're on. They go slower only for a red light, the end of a stretch, a window or a wrong turn, or when they've come within 80 cm of someone.
+- **Single file.** A guest in single file stays behind everyone ahead who isn't at a window or lost, and never walks to within 80 cm of them. Of those who are level, the first in the list goes first.
+- **Windows.** A guest stops at every window that tempts them and at no other, for as long as the most tempting one in that place keeps them, unless they get lost there.
+- **What the game is told.** `wrong_turns()` has each lost guest once, with the junction and the second. `stragglers()` has each guest who's too far behind and not lost once, with their distance and activity. Both are in order. `scene()` has the time, everyone's place and activity, every red light, and whom each guest follows: the guide if in sight, or else the furthest guest ahead who is. An activity, and the outcome of a step, say what really happened.
+- **Refusals.** A route is refused exactly when it's empty, is too long or has a window past the end of its stretch. Of the choices whose numbers are in range, only speaking a passage that doesn't exist is refused, and that changes nothing.
+
+The compiler also checks that no call uses a clock, chance or anything else outside the tour, so the same choices give the same tour.
 
 ## What's only tested
-The proofs take four things as given, which are only tested: how far a voice carries for each decibel (all 195 values are tried), a light's timing, which passages exist, and where a passage resumes or starts again. Also only tested are single file, stairs, shop windows, which of the guests in sight is followed, that a patient guide gets everyone to the end, the lists from `stragglers`, `wrong_turns` and `scene`, and the Rust game. Numbers from Rust are checked against their ranges on every call.
+The proofs take three things as given, which are only tested: how far a voice carries for each decibel (all 195 values are tried), the 80 cm gap, and the meter within which one sees around a corner.
+
+Where several fit abreast, the proofs don't say which of the people close ahead holds a guest up. That, and keeping behind the person followed, are tested against a plain version on invented towns. Also only tested are that a patient guide gets everyone to the end, which reason a refusal gives, and the Rust game.
+
+The proofs stop at the Stet code, and don't cover how values are passed to and from Rust. Numbers from Rust are checked against their ranges on every call.
 
 A step takes time in proportion to guests × (guests + stretches), and memory grows with the seconds that each guest has heard. Three hours with 200 guests and 500 stretches, half of it talk, took about 3 seconds and 150 MB.
