@@ -9,17 +9,6 @@ const fading_distances: [Int; 6] = [100, 112, 126, 141, 159, 178]
 // Returns how many centimeters a voice carries if it's `margin` louder than it needs to be.
 fn earshot(margin: Decibels) -> Int { fading_distances[margin % 6] << (margin / 6) }
 
-proof fn louder_carries_further(quieter: Decibels, louder: Decibels) {
-  require quieter <= louder
-  claim earshot(quieter) <= earshot(louder)
-  decreases louder
-
-  if quieter < louder {
-    louder_carries_further(quieter, louder - 1)
-    prove earshot(louder - 1) <= earshot(louder) by { cases louder % 6 }
-  }
-}
-
 // The rule of hearing, for a listener at `back` and a speaker at `front`. The voice has to get over
 // the listener's hearing loss, and over the noise of every street between them.
 pub spec fn can_hear(route: Route, back: Int, front: Int, voice: Decibels, loss: Decibels) -> Bool {
@@ -49,8 +38,6 @@ pub fn is_within_earshot(
   // A voice that carries over the loudest street carries over the quieter ones.
   prove every louder in 0..=194 {
     if 0 <= margin <= louder { earshot(margin) <= earshot(louder) }
-  } by {
-    louder_carries_further(margin, louder)
   }
 
   margin >= 0 and front - back <= earshot(margin)
