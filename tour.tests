@@ -184,6 +184,22 @@ test "a group stretches as it files into a lane" {
   expect tour.places() == [2000, 1820, 1640, 1460]
 }
 
+test "guests go up narrow stairs in the order they reached them, however they're listed" {
+  stretches = [
+    Stretch { length: 600, abreast: 4 },
+    Stretch { length: 1000, abreast: 1, ground: :stairs },
+  ]
+
+  for (paces, places) in [
+    ([150, 120, 100, 90], [1520, 1440, 1360, 1280]),
+    ([90, 100, 120, 150], [1280, 1360, 1440, 1520]),
+  ] {
+    var tour = silent_tour(stretches, paces.map(pace => Guest { pace }))
+    tour.keep_on(:walk(300), 60)
+    expect tour.places() == places
+  }
+}
+
 test "a lost guest doesn't block the lane" {
   stretches = [
     Stretch { length: 1000, abreast: 1, ends_in_junction: true },
