@@ -73,6 +73,7 @@ pub fn Group.move_guests(edit self, route: Route, time: Size) {
   }
 
   claim (old self).keeps_order(route, self)
+  claim (old self).keeps_turns(route, self)
 
   blockers = @blockers(route)
   @walkers =
@@ -161,6 +162,21 @@ pub spec fn Group.keeps_order(self, route: Route, after: Group) -> Bool {
     every front, ahead in @walkers {
       if route.is_single_file(behind.place) and ahead.is_queueing() and behind.place < ahead.place {
         after.walkers[back].place < after.walkers[front].place
+      }
+    }
+  }
+}
+
+// A guest who stays in the queue keeps their turn: always in single file, and anywhere else while
+// they wait and aren't passed. So drawing level with someone is never a way to get ahead of them.
+pub spec fn Group.keeps_turns(self, route: Route, after: Group) -> Bool {
+  every back, behind in after.walkers {
+    every front, ahead in after.walkers {
+      from = @walkers[front].place
+      if @goes_before(front, back)
+          and ahead.is_queueing()
+          and (route.is_single_file(from) or (ahead.place == from and behind.place <= from)) {
+        after.goes_before(front, back)
       }
     }
   }

@@ -148,6 +148,9 @@ export fn Tour.step(edit self, choice: Choice) -> Outcome fails NoSuchPassage us
 
   claim before.group.keeps_order(@route, @group)
 
+  // Nobody jumps the queue.
+  claim if succeeds { before.group.keeps_turns(@route, @group) }
+
   claim @route.obeys_lights(before.group.guide, @group.guide, before.time)
 
   // The guide stands still except to walk, and never goes back.

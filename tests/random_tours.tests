@@ -122,6 +122,27 @@ test "in single file nobody passes a guest who hasn't stepped aside" (seed: u32)
   })
 }
 
+fn is_queueing(guest: Figure) -> Bool { guest.activity is not :lost(_) | :browsing(_) }
+
+test "a guest in single file is never passed, however long that would take" (seed: u32) {
+  // The pairs of guests of whom the first has been ahead, and has been in single file ever since.
+  var leads = Set<(Size, Size)>()
+  play_at_random(seed, (setting, before, tour) => {
+    after = tour.scene()
+    for front, ahead in before.guests {
+      for back, behind in before.guests {
+        if not is_queueing(ahead) or not setting.is_single_file(ahead.place) {
+          _ = leads.swap_remove((front, back))
+        } else if ahead.place > behind.place {
+          leads.add((front, back))
+        }
+      }
+    }
+
+    for (front, back) in leads { expect after.guests[back].place <= after.guests[front].place }
+  })
+}
+
 // Returns how far a guest gets in the coming second if no window tempts them, as README.md words
 // it. This counts who's ahead, where the library sorts a queue.
 fn Setting.reach(self, scene: Scene, index: Size) -> Int {
