@@ -15,13 +15,13 @@
 7. The same choices always give the same tour, and a choice that's refused changes nothing.
 
 ## Other rules
-- Everyone begins together at the start of the route. Of guests who are level in a queue, the one who's first in the list goes first, even if another reached the mouth of a lane earlier.
+- Everyone begins together at the start of the route. Of guests who are level in a queue, the one who has waited there longest goes first, and of those who came in the same second, the one who's first in the list.
 - Guests act on where everyone was when the second began, so a queue sets off one person at a time.
 - A second's walk ends at the end of a stretch or at a tempting window, and the rest of that second is lost.
 - The guide takes stairs at half the chosen pace, rounded up, and is never held up by guests.
 - A light only stops people from stepping onto its crossing. If the guide stops just beyond one, guests may gather in the road.
 - A guest stops at every window of wares that tempt them, even with nobody in sight. Of several windows in one place, only the most tempting counts.
-- A guest at a window steps out of the queue, but can still be followed, and still listens.
+- A guest at a window steps out of the queue, but can still be followed, and still listens. They rejoin it behind anyone who's waiting in that place.
 - Corners block sight but not sound. Someone at the border of two stretches hears the noise of both.
 - A voice that's quieter than the noise plus a guest's hearing loss doesn't reach that guest at any distance.
 - The guide speaks standing still. Any other choice breaks a passage off, and it then starts again from its beginning. Passages may be told in any order.

@@ -52,7 +52,7 @@ For every route, group and series of choices:
 - **Lights.** A light keeps its timing, and neither the guide nor a guest steps onto a crossing while it's red.
 - **The guide's pace.** The guide walks at the chosen pace, or half of it rounded up on stairs, and stops short only at a red light or the end of a stretch.
 - **The guests' paces.** No guest goes backward, passes the guide or outruns their own pace for the ground they're on. They go slower only for a red light, the end of a stretch, a window or a wrong turn, or when they've come within 80 cm of someone.
-- **Single file.** A guest in single file stays behind everyone ahead who isn't at a window or lost, and never walks to within 80 cm of them. Of those who are level, the first in the list goes first.
+- **Single file.** A guest in single file stays behind everyone ahead who isn't at a window or lost, and never walks to within 80 cm of them. Nobody takes their turn from them, even by drawing level at the mouth of the lane.
 - **Windows.** A guest stops at every window that tempts them and at no other, for as long as the most tempting one in that place keeps them, unless they get lost there.
 - **What the game is told.** `wrong_turns()` has each lost guest once, with the junction and the second. `stragglers()` has each guest who's too far behind and not lost once, with their distance and activity. Both are in order. `scene()` has the time, everyone's place and activity, every red light, and whom each guest follows: the guide if in sight, or else the furthest guest ahead who is. An activity, and the outcome of a step, say what really happened.
 - **Refusals.** A route is refused exactly when it's empty, is too long or has a window past the end of its stretch. Of the choices whose numbers are in range, only speaking a passage that doesn't exist is refused, and that changes nothing.

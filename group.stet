@@ -34,7 +34,12 @@ pub data WrongTurn {
 }
 
 // Where a guest is, and what they're doing. A lost guest's place is the junction that they left by.
-pub data Walker { place: Place, activity: Activity }
+pub data Walker {
+  place: Place,
+  activity: Activity,
+  // The seconds that they've stood in the queue at this place.
+  waited: Size = 0,
+}
 
 pub fn Walker.is_lost(self) -> Bool { @activity is :lost(_) }
 
@@ -90,22 +95,22 @@ fn Group.blockers(self, route: Route) -> List<Place> {
 
   queue = @queue()
   var blockers = List.filled(@walkers.size, @guide)
-  for rank, (index, place) in queue {
+  for rank, (index, walker) in queue {
     invariant every done in 0..rank { @guards_file(route, queue[done].0, blockers[queue[done].0]) }
 
-    if route.leg_ahead(place) is some(leg) and rank >= leg.stretch.abreast {
-      blockers[index] = queue[rank - leg.stretch.abreast].1
+    if route.leg_ahead(walker.place) is some(leg) and rank >= leg.stretch.abreast {
+      blockers[index] = queue[rank - leg.stretch.abreast].1.place
     }
   }
 
   blockers
 }
 
-// Returns the guests who are in the queue and their places, from the front. Of guests who are
-// level, the one who's first in the list goes first.
-fn Group.queue(self) -> List<(Size, Place)> {
+// Returns the guests who are in the queue and their walkers, from the front. Of guests who are
+// level, the one who has waited longest goes first, or else the one who's first in the list.
+fn Group.queue(self) -> List<(Size, Walker)> {
   claim every entry in result {
-    @walkers.get(entry.0) is some(walker) and walker.is_queueing() and entry.1 == walker.place
+    @walkers.get(entry.0) is some(walker) and walker.is_queueing() and entry.1 == walker
   }
 
   claim every index, walker in @walkers {
@@ -116,14 +121,14 @@ fn Group.queue(self) -> List<(Size, Place)> {
 
   claim every j in 0..result.size, i in 0..j { @goes_before(result[i].0, result[j].0) }
 
-  var queue = List<(Size, Place)>()
+  var queue = List<(Size, Walker)>()
   for index, walker in @walkers {
     invariant every j in 0..queue.size, i in 0..j { queue[i].0 < queue[j].0 }
 
-    if walker.activity is not :lost(_) | :browsing(_) { queue.push((index, walker.place)) }
+    if walker.activity is not :lost(_) | :browsing(_) { queue.push((index, walker)) }
   }
 
-  queue.sort_by(((_, place)) => -place)
+  queue.sort_by(((_, walker)) => (-walker.place, -walker.waited))
   queue
 }
 
@@ -137,7 +142,7 @@ spec fn Group.goes_before(self, first: Int, second: Int) -> Bool {
   @walkers.get(first) is some(ahead)
     and @walkers.get(second) is some(behind)
     and ahead.is_queueing()
-    and (ahead.place > behind.place or (ahead.place == behind.place and first < second))
+    and (-ahead.place, -ahead.waited, first) < (-behind.place, -behind.waited, second)
 }
 
 // If this guest is in single file, everyone who goes before them is at `blocker` or beyond.
@@ -359,6 +364,12 @@ fn Group.next_walker(self, route: Route, index: Size, blocker: Place, time: Size
   claim if @is_someone_ahead(index, blocker) { @walks_on(route, index, result, time) }
   claim result.place == @walkers[index].place or result.place + gap <= blocker
   claim if not @walkers[index].is_queueing() { result.place == @walkers[index].place }
+  claim if not @walkers[index].is_lost() {
+    now = @walkers[index]
+    has_waited = now.is_queueing() and result.is_queueing() and result.place == now.place
+    result.waited == if has_waited { now.waited + 1 } else { 0 }
+  }
+
   claim @is_lost_by_rule(route, index, result, time) and @is_fair_step(route, index, result, time)
 
   guest = @guests[index]
@@ -380,8 +391,10 @@ fn Group.next_walker(self, route: Route, index: Size, blocker: Place, time: Size
 
   stride = route.stride(from, guest.pace, guest.stair_pace, time)
   place = max(from, min(stride, min(followed, blocker) - gap))
+  var waited = walker.waited
+  if place == from { waited += 1 } else { waited = 0 }
   stop_at_window(route, guest, from, place)
-    else Walker { place, activity: activity_of(route, from, place, time) }
+    else Walker { place, activity: activity_of(route, from, place, time), waited }
 }
 
 // Stops a guest at the first tempting window that their step reaches, if there is one. Of several

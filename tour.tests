@@ -227,6 +227,20 @@ test "a guest stops once at a window that tempts them, and the rest file past" {
   expect tour.places() == [350, 720]
 }
 
+test "a guest who leaves a window at the mouth of a lane goes behind those who were waiting" {
+  stretches = [
+    Stretch { length: 200, windows: [Window { at: 200, wares: "books" }] },
+    Stretch { length: 1000, abreast: 1, ground: :crossing(Light { green: 3, red: 20 }) },
+  ]
+
+  var tour = silent_tour(stretches, [fond_of("books", 10), Guest { pace: 50 }])
+  tour.keep_on(:walk(1000), 23)
+  expect tour.places() == [200, 200] and tour.activities() == [:at_red_light, :at_red_light]
+
+  tour.keep_on(:wait, 1)
+  expect tour.places() == [200, 250]
+}
+
 test "windows tempt in the order they're reached, and the best of those in one place counts" {
   windows = [
     Window { at: 60, wares: "hats" },

@@ -144,8 +144,9 @@ test "a guest in single file is never passed, however long that would take" (see
 }
 
 // Returns how far a guest gets in the coming second if no window tempts them, as README.md words
-// it. This counts who's ahead, where the library sorts a queue.
-fn Setting.reach(self, scene: Scene, index: Size) -> Int {
+// it. This counts who's ahead, where the library sorts a queue. `joined` has the time at which each
+// guest took their present place in the queue, for those who have left the start.
+fn Setting.reach(self, scene: Scene, joined: Map<Size, Size>, index: Size) -> Int {
   figure = scene.guests[index]
   from = figure.place
   at = List.filled_by(@stretches.size, i => @end_of(i)).find_where(end => from < end)
@@ -155,8 +156,9 @@ fn Setting.reach(self, scene: Scene, index: Size) -> Int {
 
   var ahead = List<Int>()
   for other, rival in scene.guests {
-    is_first = rival.place > from or (rival.place == from and other < index)
-    if is_first and rival.activity is not :lost(_) | :browsing(_) { ahead.push(rival.place) }
+    came_first = (joined.get(other) else 0, other) < (joined.get(index) else 0, index)
+    is_first = rival.place > from or (rival.place == from and came_first)
+    if is_first and is_queueing(rival) { ahead.push(rival.place) }
   }
 
   followed = if figure.following is some(:guest(other)) {
@@ -172,14 +174,22 @@ fn Setting.reach(self, scene: Scene, index: Size) -> Int {
 }
 
 test "guests go as far as their leader and the width of the street allow" (seed: u32) {
+  var joined = Map<Size, Size>()
   play_at_random(seed, (setting, before, tour) => {
-    for index, guest in tour.scene().guests {
+    after = tour.scene()
+    for index, guest in after.guests {
       if is_lost(guest) or before.guests[index].activity is :browsing(_) { continue }
-      reach = setting.reach(before, index)
+      reach = setting.reach(before, joined, index)
       expect if guest.activity is :browsing(_) {
         guest.place <= reach
       } else {
         guest.place == reach
+      }
+    }
+
+    for index, guest in before.guests {
+      if after.guests[index].place > guest.place or not is_queueing(guest) {
+        joined[index] = after.time
       }
     }
   })
