@@ -330,10 +330,13 @@ pub spec fn Group.walks_on(self, route: Route, index: Int, next: Walker, time: S
   }
 }
 
-// The guide, or another guest who's still on the route, is between this guest and `limit`.
+// The guide, or another guest who's still on the route, is between this guest and `limit`. One
+// who's level only counts if it's their turn first, so two guests never wait for each other.
 spec fn Group.is_someone_ahead(self, index: Int, limit: Int) -> Bool {
   @guide <= limit or any other, ahead in @walkers {
-    other != index and not ahead.is_lost() and @walkers[index].place <= ahead.place <= limit
+    not ahead.is_lost()
+      and ahead.place <= limit
+      and (@walkers[index].place < ahead.place or @goes_before(other, index))
   }
 }
 
