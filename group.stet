@@ -72,6 +72,7 @@ pub fn Group.move_guests(edit self, route: Route, time: Size) {
     (old self).is_lost_by_rule(route, index, next, time)
       and (old self).is_fair_step(route, index, next, time)
       and (old self).keeps_file(route, index, next)
+      and (old self).keeps_behind_leader(route, index, next)
       and (old self).heeds_windows(route, index, next)
       and (old self).walks_on(route, index, next, time)
       and (old self).is_true_activity(route, index, next, time)
@@ -234,6 +235,15 @@ pub spec fn Group.is_leader(self, route: Route, from: Int, leader: Leader?) -> B
   }
 }
 
+// A guest stands still, or keeps their distance from the guide and from whomever they follow.
+pub spec fn Group.keeps_behind_leader(self, route: Route, index: Int, next: Walker) -> Bool {
+  from = @walkers[index].place
+  if next.place == from { return true }
+  next.place + gap <= @guide and every other, ahead in @walkers {
+    if @is_leader(route, from, some(:guest(other))) { next.place + gap <= ahead.place }
+  }
+}
+
 // Someone at `from` can see somebody to follow.
 pub spec fn Group.offers_leader(self, route: Route, from: Int) -> Bool {
   can_see(route, from, @guide) or any other in @walkers { can_follow(route, from, other) }
@@ -362,7 +372,7 @@ pub spec fn Group.is_true_activity(
 
 fn Group.next_walker(self, route: Route, index: Size, blocker: Place, time: Size) -> Walker {
   proved require index < @walkers.size and @guide <= route.length
-  claim result.place <= @guide
+  claim result.place <= @guide and @keeps_behind_leader(route, index, result)
   claim @heeds_windows(route, index, result) and @is_true_activity(route, index, result, time)
   claim if @is_someone_ahead(index, blocker) { @walks_on(route, index, result, time) }
   claim result.place == @walkers[index].place or result.place + gap <= blocker

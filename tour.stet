@@ -136,6 +136,11 @@ export fn Tour.step(edit self, choice: Choice) -> Outcome fails NoSuchPassage us
     }
   }
 
+  // No guest walks into or past the person whom they follow.
+  claim if succeeds {
+    every guest, next in @group.walkers { before.group.keeps_behind_leader(@route, guest, next) }
+  }
+
   // Guests stop at the windows that tempt them, and at no others.
   claim if succeeds {
     every guest, next in @group.walkers { before.group.heeds_windows(@route, guest, next) }
