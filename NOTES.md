@@ -1,9 +1,14 @@
 # Notes
 
 ## Open questions
-- **Can a lost guest come back?** The spec's choices are to walk, wait or speak, so the guide only goes forward, and a lost guest stays lost. From then on they aren't counted and hear nothing.
+- **Can a lost guest come back?** The spec's choices are to walk, wait or speak, so the guide only goes forward, and a lost guest stays lost. From then on they aren't counted and hear nothing, even if the guide stands 3 m away around a corner.
 - **Is a lost guest somebody to follow?** Here they aren't. Somebody to follow is the guide, or a guest who is further along the route and isn't lost.
 - **May a guest guess the right way?** The spec says only when guests can get lost. Here a guest at a junction who sees nobody to follow always takes a wrong turn, so that luck never hides a trainee's mistake.
+- **Should guests stay at the curb until there's room on the far side?** Here a light only stops people from stepping onto its crossing. If the guide stops a meter beyond one, six of nine guests stand in the road on red, and are reported only as standing.
+- **Should the way a street is cut into stretches change the tour?** Here a second's walk ends at the end of a stretch, and the rest of that second is lost. Over 100 m at 130 cm a second, a guest who does 100 falls 23 m behind if that's one stretch, and 1 m if it's fifty. The alternative is to carry the rest of the second over.
+- **Should a guest wait behind a window shopper who's the only person in sight?** Here they do, even in a wide street, so one shopper can get everyone behind them lost. The alternative is to walk on alone.
+- **Is the tail of a closed-up queue straggling?** Here only distance counts. In single file the 13th guest is always over 10 m behind, so a game that waits for `stragglers(1000)` to be empty, as the sample's careful trainee does, would wait forever with a group that large.
+- **Should a `sight` of 80 cm or less be refused?** Here it's accepted, but guests keep 80 cm behind, so even the most patient guide loses a guest at a junction that leads into it.
 
 ## Rules that must always hold
 1. A guest hears a passage only while within earshot, given the street noise.
@@ -17,9 +22,8 @@
 ## Other rules
 - Everyone begins together at the start of the route. Of guests who are level in a queue, the one who has waited there longest goes first, and of those who came in the same second, the one who's first in the list.
 - Guests act on where everyone was when the second began, so a queue sets off one person at a time.
-- A second's walk ends at the end of a stretch or at a tempting window, and the rest of that second is lost.
+- A second's walk ends at a tempting window, as it does at the end of a stretch.
 - The guide takes stairs at half the chosen pace, rounded up, and is never held up by guests.
-- A light only stops people from stepping onto its crossing. If the guide stops just beyond one, guests may gather in the road.
 - A guest stops at every window of wares that tempt them, even with nobody in sight. Of several windows in one place, only the most tempting counts.
 - A guest at a window steps out of the queue, but can still be followed, and still listens. They rejoin it behind anyone who's waiting in that place.
 - Corners block sight but not sound. Someone at the border of two stretches hears the noise of both.

@@ -51,8 +51,8 @@ For every route, group and series of choices:
 - **Head counts.** A head count has exactly the guests who are in the guide's sight, and none of those is lost.
 - **Lights.** A light keeps its timing, and neither the guide nor a guest steps onto a crossing while it's red.
 - **The guide's pace.** The guide walks at the chosen pace, or half of it rounded up on stairs, and stops short only at a red light or the end of a stretch.
-- **The guests' paces.** No guest goes backward, walks to within 80 cm of the guide or the person they follow, or outruns their own pace for the ground they're on. They go slower only for a red light, the end of a stretch, a window or a wrong turn, or when they've come within 80 cm of someone.
-- **Single file.** A guest in single file stays behind everyone ahead who isn't at a window or lost, and never walks to within 80 cm of them. Nobody takes their turn from them, even by drawing level at the mouth of the lane.
+- **The guests' paces.** No guest goes backward, walks to within 80 cm of the guide or the person they follow, or outruns their own pace for the ground they're on. They go slower only for a red light, the end of a stretch, a window or a wrong turn, or when they've come within 80 cm of someone who's ahead or whose turn is first.
+- **Single file.** A guest in single file stays behind everyone ahead who isn't at a window or lost, and never walks to within 80 cm of them. One who's waiting to enter a lane goes in before anyone who comes up later.
 - **Windows.** A guest stops at every window that tempts them and at no other, for as long as the most tempting one in that place keeps them, unless they get lost there.
 - **What the game is told.** `wrong_turns()` has each lost guest once, with the junction and the second. `stragglers()` has each guest who's too far behind and not lost once, with their distance and activity. Both are in order. `scene()` has the time, everyone's place and activity, every red light, and whom each guest follows: the guide if in sight, or else the furthest guest ahead who is. An activity, and the outcome of a step, say what really happened.
 - **Refusals.** A route is refused exactly when it's empty, is too long or has a window past the end of its stretch. Of the choices whose numbers are in range, only speaking a passage that doesn't exist is refused, and that changes nothing.
@@ -62,7 +62,7 @@ The compiler also checks that no call uses a clock, chance or anything else outs
 ## What's only tested
 The proofs take three things as given, which are only tested: how far a voice carries for each decibel (all 195 values are tried), the 80 cm gap, and the meter within which one sees around a corner.
 
-Where several fit abreast, the proofs don't say which of the people close ahead holds a guest up. That is tested against a plain version on invented towns. Also only tested are that a patient guide gets everyone to the end, which reason a refusal gives, and the Rust game.
+The proofs don't say that a guest passes someone where there's room, or someone at a window, nor that a street wider than single file holds no more than `abreast`. Those are tested against a plain version on invented towns. Also only tested are that a patient guide gets everyone to the end (in towns where one can always see 3 m), which reason a refusal gives, and the Rust game.
 
 The proofs stop at the Stet code, and don't cover how values are passed to and from Rust. Numbers from Rust are checked against their ranges on every call.
 
