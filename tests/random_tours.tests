@@ -247,9 +247,7 @@ test "wrong turns and stragglers agree with the scene" (seed: u32) {
   })
 }
 
-test "a patient guide brings everyone to the end, where they all hear a story" (seed: u32) {
-  var rng = random.new(seed)
-  setting = invent_setting(edit rng)
+fn expect_patience_pays(setting: Setting) {
   var tour = setting.begin()
   loop {
     scene = tour.scene()
@@ -269,4 +267,18 @@ test "a patient guide brings everyone to the end, where they all hear a story" (
   }
 
   expect tour.wrong_turns() == [] and tour.heard()[1].all(heard => heard.seconds == 4)
+}
+
+test "a patient guide brings everyone to the end, where they all hear a story" (seed: u32) {
+  var rng = random.new(seed)
+  expect_patience_pays(invent_setting(edit rng))
+}
+
+test "a patient guide gets through two lights that are never green together" {
+  stretches = [
+    Stretch { length: 67, abreast: 2, ground: :crossing(Light { green: 4, red: 5, offset: 5 }) },
+    Stretch { length: 419, abreast: 1, ground: :crossing(Light { green: 4, red: 5, offset: 1 }) },
+  ]
+
+  expect_patience_pays(Setting { stretches, guests: List.filled(5, Guest {}) })
 }

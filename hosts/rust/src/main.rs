@@ -148,6 +148,52 @@ fn main() -> Result<()> {
 #[cfg(test)]
 mod tests {
     use super::*;
+    use std::{sync::mpsc, thread, time::Duration};
+    use stet_tour::{Ground, Guest, Light, Stretch};
+
+    /// Leads twelve guests to `place` on a road that's crossed in two halves, and gathers them.
+    fn gather_on_divided_road(first: Light, second: Light, place: i64) -> Tour {
+        let half = |light, abreast| Stretch {
+            ground: Ground::Crossing(light),
+            abreast,
+            ..Stretch::with_defaults(400)
+        };
+        let street = Stretch::with_defaults(1000);
+        let route = [street.clone(), half(first, 2), half(second, 1), street];
+        let mut tour = Tour::new(&route, &vec![Guest::with_defaults(); 12], &[]).unwrap();
+        walk_to(&mut tour, place, Trainee::Hasty).unwrap();
+
+        let (done, gathered) = mpsc::channel();
+        thread::spawn(move || {
+            gather(&mut tour).unwrap();
+            _ = done.send(tour);
+        });
+        gathered
+            .recv_timeout(Duration::from_secs(20))
+            .expect("the group never gathered")
+    }
+
+    fn light(green: i64, offset: u32) -> Light {
+        Light {
+            green,
+            red: 60 - green,
+            offset,
+        }
+    }
+
+    fn places(tour: &Tour) -> Vec<i64> {
+        let guests = tour.scene().unwrap().guests;
+        guests.iter().map(|guest| guest.place).collect()
+    }
+
+    #[test]
+    fn a_group_gathers_at_two_lights_that_are_never_green_together() {
+        let tour = gather_on_divided_road(light(20, 0), light(20, 30), 1480);
+        assert_eq!(
+            places(&tour),
+            [1400, 1400, 1320, 1320, 1240, 1240, 1160, 1160, 1080, 1080, 1000, 1000]
+        );
+    }
 
     #[test]
     fn the_careful_trainee_keeps_everyone_and_is_heard_by_all() {
