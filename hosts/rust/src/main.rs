@@ -196,6 +196,23 @@ mod tests {
     }
 
     #[test]
+    fn gathering_ends_with_nobody_left_to_come_whatever_the_lights() {
+        for green in [1, 20, 59] {
+            for offset in [0, 10, 30] {
+                for place in (1000..2400).step_by(40) {
+                    let (first, second) = (light(green, 0), light(green, offset));
+                    let mut tour = gather_on_divided_road(first, second, place);
+                    let gathered = places(&tour);
+                    for _ in 0..120 {
+                        tour.step(&Choice::Wait).unwrap();
+                    }
+                    assert_eq!(places(&tour), gathered, "{green} {offset} {place}");
+                }
+            }
+        }
+    }
+
+    #[test]
     fn the_careful_trainee_keeps_everyone_and_is_heard_by_all() {
         let (tour, _) = play(Trainee::Careful).unwrap();
         assert_eq!(tour.wrong_turns().unwrap(), []);
