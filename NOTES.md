@@ -24,6 +24,7 @@
 - Guests act on where everyone was when the second began, so a queue sets off one person at a time.
 - A second's walk ends at a tempting window, as it does at the end of a stretch.
 - The guide takes stairs at half the chosen pace, rounded up, and is never held up by guests.
+- A guest at a curb is `at_red_light` whenever it's red, even if they've no room to go on. So a group that has closed up may never all be `standing` at once.
 - A guest stops at every window of wares that tempt them, even with nobody in sight. Of several windows in one place, only the most tempting counts.
 - A guest at a window steps out of the queue, but can still be followed, and still listens. They rejoin it behind anyone who's waiting in that place.
 - Corners block sight but not sound. Someone at the border of two stretches hears the noise of both.

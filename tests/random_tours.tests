@@ -249,11 +249,22 @@ test "wrong turns and stragglers agree with the scene" (seed: u32) {
 
 fn expect_patience_pays(setting: Setting) {
   var tour = setting.begin()
+
+  // Who has been standing since anyone last moved. Guests at two curbs may never be so at once.
+  var settled = Set<Size>()
   loop {
     scene = tour.scene()
     expect scene.time < 5000
-    is_gathered = scene.guests.all(guest => guest.activity is :standing)
-    if is_gathered {
+    if scene.guests.any(guest => guest.activity is :walking | :on_stairs | :browsing(_)) {
+      settled.clear()
+    }
+
+    for index, guest in scene.guests {
+      if guest.activity is :standing { settled.add(index) }
+    }
+
+    if settled.size == scene.guests.size {
+      settled.clear()
       var outcome = tour.step(:walk(100))
       while outcome is :held_at_light { outcome = tour.step(:walk(100)) }
       if outcome is :at_end { break }

@@ -4,7 +4,7 @@
 mod old_town;
 
 use std::error::Error;
-use stet_tour::{Activity, Choice, Outcome, Speech, Tour};
+use stet_tour::{Activity, Choice, Figure, Outcome, Speech, Tour};
 
 type Result<T> = std::result::Result<T, Box<dyn Error>>;
 
@@ -37,16 +37,32 @@ fn walk_to(tour: &mut Tour, place: i64, trainee: Trainee) -> Result<()> {
     }
 }
 
+/// Waits until nobody can come any closer. A guest at a curb is only `Standing` while its light is
+/// green, so it's enough that each has been standing at some time since anyone last stirred.
 fn gather(tour: &mut Tour) -> Result<()> {
-    let is_settled =
-        |activity: &Activity| matches!(activity, Activity::Standing | Activity::Lost(_));
-    loop {
-        let before = tour.scene()?.guests;
+    let mut before = tour.scene()?.guests;
+    let mut settled = vec![false; before.len()];
+    while settled.contains(&false) {
         tour.step(&Choice::Wait)?;
-        if tour.scene()?.guests == before && before.iter().all(|guest| is_settled(&guest.activity))
-        {
-            return Ok(());
+        let after = tour.scene()?.guests;
+        if before.iter().zip(&after).any(has_stirred) {
+            settled.fill(false);
+        } else {
+            for (is_settled, guest) in settled.iter_mut().zip(&after) {
+                *is_settled |= guest.activity != Activity::AtRedLight;
+            }
         }
+        before = after;
+    }
+    Ok(())
+}
+
+/// Whether a guest moved, looked at a window or got lost in one second, which may let others move.
+fn has_stirred((before, after): (&Figure, &Figure)) -> bool {
+    match (&before.activity, &after.activity) {
+        (Activity::Lost(_), _) => false,
+        (Activity::Browsing(_), _) | (_, Activity::Lost(_)) => true,
+        _ => before.place != after.place,
     }
 }
 
