@@ -8,7 +8,7 @@
 - **Should the way a street is cut into stretches change the tour?** Here a second's walk ends at the end of a stretch, and the rest of that second is lost. Over 100 m at 130 cm a second, a guest who does 100 falls 23 m behind if that's one stretch, and 1 m if it's fifty. The alternative is to carry the rest of the second over.
 - **Should a guest wait behind a window shopper who's the only person in sight?** Here they do, even in a wide street, so one shopper can get everyone behind them lost. The alternative is to walk on alone.
 - **Is the tail of a closed-up queue straggling?** Here only distance counts. In single file the 13th guest is always over 10 m behind, so a game that waits for `stragglers(1000)` to be empty, as the sample's careful trainee does, would wait forever with a group that large.
-- **Should a `sight` of 80 cm or less be refused?** Here it's accepted, but guests keep 80 cm behind, so even the most patient guide loses a guest at a junction that leads into it.
+- **Should even a patient guide be able to lose guests?** Here they can, at a junction whose view is shorter than the group. With a corner 1.65 m past one, the queue opens up as it leaves a lane, and a guide who waits after every meter loses four guests of seven. With a `sight` of 80 cm or less beyond one, no guide gets anyone through. The alternative is to let guests remember, for a few seconds, which way the person in front went.
 
 ## Rules that must always hold
 1. A guest hears a passage only while within earshot, given the street noise.

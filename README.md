@@ -62,7 +62,9 @@ The compiler also checks that no call uses a clock, chance or anything else outs
 ## What's only tested
 The proofs take three things as given, which are only tested: how far a voice carries for each decibel (all 195 values are tried), the 80 cm gap, and the meter within which one sees around a corner.
 
-The proofs don't say that a guest passes someone where there's room, or someone at a window, nor that a street wider than single file holds no more than `abreast`. Those are tested against a plain version on invented towns. Also only tested are that a patient guide gets everyone to the end (in towns where one can always see 3 m), which reason a refusal gives, and the Rust game.
+The proofs don't say that a guest passes someone where there's room, or someone at a window, nor that they wait where a street wider than single file is full. Those are tested against a plain version on invented towns. Also only tested are which reason a refusal gives, and the Rust game.
+
+A guide who gathers the group after every meter is tested to reach the end, and to lose nobody at a junction from which one can see a meter plus 80 cm for each guest. With a shorter view, even that guide can lose someone.
 
 The proofs stop at the Stet code, and don't cover how values are passed to and from Rust. Numbers from Rust are checked against their ranges on every call.
 

@@ -4,7 +4,7 @@ import random { Rng }
 import ../route { Ground, Light, Stretch, Window }
 import ../group { Guest }
 import ../stories { Story }
-import ../tour { Choice, Figure, Scene, Speech, Tour }
+import ../tour { Choice, Figure, LostGuest, Scene, Speech, Tour }
 
 type Setting { stretches: List<Stretch>, guests: List<Guest> }
 
@@ -247,42 +247,61 @@ test "wrong turns and stragglers agree with the scene" (seed: u32) {
   })
 }
 
-fn expect_patience_pays(setting: Setting) {
-  var tour = setting.begin()
-
-  // Who has been standing since anyone last moved. Guests at two curbs may never be so at once.
+// Waits until each guest has stood idle at some time since anyone last moved, browsed or got lost.
+// Guests at two curbs may never be standing at once.
+fn gather(edit tour: Tour) {
   var settled = Set<Size>()
   loop {
-    scene = tour.scene()
-    expect scene.time < 5000
-    if scene.guests.any(guest => guest.activity is :walking | :on_stairs | :browsing(_)) {
-      settled.clear()
-    }
-
-    for index, guest in scene.guests {
-      if guest.activity is :standing { settled.add(index) }
-    }
-
-    if settled.size == scene.guests.size {
-      settled.clear()
-      var outcome = tour.step(:walk(100))
-      while outcome is :held_at_light { outcome = tour.step(:walk(100)) }
-      if outcome is :at_end { break }
-    }
+    before = tour.scene()
+    expect before.time < 5000
+    if settled.size == before.guests.size { return }
 
     _ = tour.step(:wait)
+    for index, guest in tour.scene().guests {
+      was = before.guests[index]
+      if guest.place > was.place or was.activity is :browsing(_) or is_lost(guest) != is_lost(was) {
+        settled.clear()
+        break
+      }
+
+      if guest.activity is not :at_red_light { settled.add(index) }
+    }
+  }
+}
+
+// Gathers the group after every meter, and tells a story at the end, which all who get there have
+// to hear. Returns the wrong turns.
+fn Setting.lead_patiently(self) -> List<LostGuest> {
+  var tour = @begin()
+  loop {
+    gather(edit tour)
+    var outcome = tour.step(:walk(100))
+    while outcome is :held_at_light { outcome = tour.step(:walk(100)) }
+    if outcome is :at_end { break }
   }
 
   for _ in 0..4 {
     _ = tour.step(:speak(Speech { story: 1, passage: 0, voice: 100 }))
   }
 
-  expect tour.wrong_turns() == [] and tour.heard()[1].all(heard => heard.seconds == 4)
+  expect tour.heard()[1].map(heard => heard.seconds)
+    == tour.scene().guests.map(guest => if is_lost(guest) { 0 } else { 4 })
+  tour.wrong_turns()
 }
 
-test "a patient guide brings everyone to the end, where they all hear a story" (seed: u32) {
+test "a patient guide loses nobody at a junction with a view as long as the group" (seed: u32) {
   var rng = random.new(seed)
-  expect_patience_pays(invent_setting(edit rng))
+  setting = invent_setting(edit rng)
+  view = 80 * setting.guests.size + 100
+  junctions = setting.lead_patiently().map(lost => setting.end_of(lost.turn.stretch))
+  expect junctions.all(junction => not setting.is_in_sight(junction, junction + view))
+}
+
+test "in most towns a patient guide brings everyone to the end, whatever the view" {
+  for seed in 0..1000 {
+    var rng = random.new(seed)
+    expect invent_setting(edit rng).lead_patiently() == []
+  }
 }
 
 test "a patient guide gets through two lights that are never green together" {
@@ -291,5 +310,19 @@ test "a patient guide gets through two lights that are never green together" {
     Stretch { length: 419, abreast: 1, ground: :crossing(Light { green: 4, red: 5, offset: 1 }) },
   ]
 
-  expect_patience_pays(Setting { stretches, guests: List.filled(5, Guest {}) })
+  setting = Setting { stretches, guests: List.filled(5, Guest {}) }
+  expect setting.lead_patiently() == []
+}
+
+test "a queue that opens up past a corner leaves its tail at the junction just before it" {
+  light = Light { green: 3, red: 3, offset: 7 }
+  stretches = [
+    Stretch { length: 1549, abreast: 2 },
+    Stretch { length: 141, abreast: 1, ground: :stairs, ends_in_junction: true },
+    Stretch { length: 165, abreast: 1, ground: :crossing(light), ends_in_corner: true },
+    Stretch { length: 278 },
+  ]
+
+  setting = Setting { stretches, guests: List.filled(7, Guest { pace: 175, stair_pace: 44 }) }
+  expect setting.lead_patiently().map(lost => lost.guest) == [3, 4, 5, 6]
 }
