@@ -2,13 +2,8 @@
 
 ## Open questions
 - **Can a lost guest come back?** The spec's choices are to walk, wait or speak, so the guide only goes forward, and a lost guest stays lost. From then on they aren't counted and hear nothing, even if the guide stands 3 m away around a corner.
-- **Is a lost guest somebody to follow?** Here they aren't. Somebody to follow is the guide, or a guest who is further along the route and isn't lost.
-- **May a guest guess the right way?** The spec says only when guests can get lost. Here a guest at a junction who sees nobody to follow always takes a wrong turn, so that luck never hides a trainee's mistake.
-- **Should guests stay at the curb until there's room on the far side?** Here a light only stops people from stepping onto its crossing. If the guide stops a meter beyond one, six of nine guests stand in the road on red, and are reported only as standing.
 - **Should the way a street is cut into stretches change the tour?** Here a second's walk ends at the end of a stretch, and the rest of that second is lost. Over 100 m at 130 cm a second, a guest who does 100 falls 23 m behind if that's one stretch, and 1 m if it's fifty. The alternative is to carry the rest of the second over.
-- **Should a guest wait behind a window shopper who's the only person in sight?** Here they do, even in a wide street, so one shopper can get everyone behind them lost. The alternative is to walk on alone.
 - **Is the tail of a closed-up queue straggling?** Here only distance counts. In single file the 13th guest is always over 10 m behind, so a game that waits for `stragglers(1000)` to be empty, as the sample's careful trainee does, would wait forever with a group that large.
-- **Should even a patient guide be able to lose guests?** Here they can, at a junction whose view is shorter than the group. With a corner 1.65 m past one, the queue opens up as it leaves a lane, and a guide who waits after every meter loses four guests of seven. With a `sight` of 80 cm or less beyond one, no guide gets anyone through. The alternative is to let guests remember, for a few seconds, which way the person in front went.
 
 ## Rules that must always hold
 1. A guest hears a passage only while within earshot, given the street noise.
@@ -18,12 +13,20 @@
 5. Nobody steps onto a crossing against a red light.
 6. No guest goes backward, outruns their own pace for the ground they're on or passes the guide, and nobody overtakes in single file.
 7. The same choices always give the same tour, and a choice that's refused changes nothing.
+8. `in_the_road()` has exactly the guests who are stopped in the road on red.
 
 ## Other rules
 - Everyone begins together at the start of the route. Of guests who are level in a queue, the one who has waited there longest goes first, and of those who came in the same second, the one who's first in the list.
 - Guests act on where everyone was when the second began, so a queue sets off one person at a time.
 - A second's walk ends at a tempting window, as it does at the end of a stretch.
 - The guide takes stairs at half the chosen pace, rounded up, and is never held up by guests.
+- A lost guest is nobody to follow. Somebody to follow is the guide, or a guest who is further along the route and isn't lost.
+- A guest who sees nobody to follow at a junction always turns wrong, so luck never hides a trainee's mistake.
+- A guest waits behind a shopper who's the only person in sight, even in a wide street. So one shopper can get everyone behind them lost.
+- Even a patient guide can lose guests where a junction's view is shorter than the group. With a `sight` of 80 cm or less beyond one, no guide gets anyone through.
+- Guests step onto a green crossing even if there's no room on the far side, so a guide who stops just past one leaves them in the road.
+- A guest is in the road while standing or browsing strictly between the curbs of a crossing that the scene shows as red. One who's still walking across, or is exactly at either curb, isn't.
+- The sample's debrief names each guest who was ever in the road, with the first such time.
 - A guest at a curb is `at_red_light` whenever it's red, even if they've no room to go on. So a group that has closed up may never all be `standing` at once.
 - A guest stops at every window of wares that tempt them, even with nobody in sight. Of several windows in one place, only the most tempting counts.
 - A guest at a window steps out of the queue, but can still be followed, and still listens. They rejoin it behind anyone who's waiting in that place.
