@@ -1,4 +1,4 @@
-import ./route { Light, Window }
+import ./route { Ground, Light, Window }
 
 fn silent_tour(stretches: [Stretch], guests: [Guest]) -> Tour { Tour.new(stretches, guests, []) }
 
@@ -60,6 +60,52 @@ test "a guest who's quicker on stairs keeps each pace to its own ground" {
 
   tour.keep_on(:walk(400), 3)
   expect tour.places() == [280] and tour.activities() == [:on_stairs]
+}
+
+test "a slow guest falls as far behind on a street in fifty stretches as on one" {
+  pieces = each(1, 50)
+  stretches = List.filled(pieces, Stretch { length: 10_000 / pieces })
+  var tour = Tour.new(stretches, [Guest { pace: 100 }], [Story { passages: [30] }])
+  tour.keep_on(:walk(130), 77)
+  expect tour.scene().guide == 10_000 and tour.places() == [7550]
+
+  tour.keep_on(speak(0, 0), 30)
+  expect tour.passages_heard(0) == [[12]]
+}
+
+fn place_after_one_walk(stretches: [Stretch]) -> Int {
+  var tour = silent_tour(stretches, [])
+  tour.keep_on(:walk(130), 1)
+  tour.scene().guide
+}
+
+test "a walk goes on past a corner, a change of noise or sight, or the top of a flight" {
+  street = [
+    Stretch { length: 100 },
+    Stretch { length: 10, noise: 70, ends_in_corner: true },
+    Stretch { length: 1000, sight: 900 },
+  ]
+
+  expect place_after_one_walk(street) == 130
+  expect place_after_one_walk(List.filled(2, Stretch { length: 50, ground: :stairs })) == 65
+}
+
+test "a walk ends at a junction, a curb, or a change of width or ground" {
+  (first, second) = (Stretch { length: 100 }, Stretch { length: 1000 })
+  green = Ground.crossing(Light { green: 30, red: 30 })
+  for (before, after) in [
+    (Stretch { ..first, ends_in_junction: true }, second),
+    (first, Stretch { ..second, abreast: 1 }),
+    (first, Stretch { ..second, abreast: 4 }),
+    (first, Stretch { ..second, ground: :stairs }),
+    (first, Stretch { ..second, ground: green }),
+    (Stretch { ..first, ground: green }, second),
+    (Stretch { ..first, ground: green }, Stretch { ..second, ground: green }),
+  ] {
+    expect place_after_one_walk([before, after]) == 100
+  }
+
+  expect place_after_one_walk([Stretch { length: 50, ground: :stairs }, second]) == 50
 }
 
 test "a light that changes splits the group until it's green again" {
@@ -269,6 +315,15 @@ test "a window is placed from the start of its own stretch, and may be at its ve
 
   tour.keep_on(:wait, 3)
   expect tour.places() == [800] and tour.activities() == [:walking]
+}
+
+test "a guest stops at a window just past a plain border" {
+  shop = Stretch { length: 1000, windows: [Window { at: 20, wares: "books" }] }
+  guest = Guest { temptations: Map.of_pairs([("books", 5)]) }
+  var tour = silent_tour([Stretch { length: 100 }, shop], [guest])
+  tour.keep_on(:walk(500), 2)
+  expect tour.scene().guide == 1000
+  expect tour.places() == [120] and tour.activities() == [:browsing(5)]
 }
 
 test "a guest who can only see a window shopper waits behind them" {
