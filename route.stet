@@ -157,7 +157,7 @@ pub fn Route.stride(self, from: Place, pace: Pace, stair_pace: Pace, time: Size)
 }
 
 // Someone whom nobody holds up goes at the pace for the ground, and only stops short at a red light
-// or at the end of a stretch.
+// or at the first border that isn't plain.
 pub spec fn Route.is_full_stride(
   self,
   from: Int,
@@ -167,15 +167,35 @@ pub spec fn Route.is_full_stride(
   time: Size,
 ) -> Bool {
   if from >= @length { return to == from }
-  every leg in @legs {
+  @passes_only_plain_borders(from, to) and every leg in @legs {
     if leg.holds(from) {
-      to
-        == if leg.stops(from, time) {
-          from
-        } else {
-          min(from + leg.pace_of(pace, stair_pace), leg.end)
-        }
+      reach = from + leg.pace_of(pace, stair_pace)
+      if leg.stops(from, time) {
+        to == from
+      } else {
+        to == reach or (from < to < reach and @ends_walks_at(to))
+      }
     }
+  }
+}
+
+// The leg at this position is followed by another, and the border between them is plain.
+pub spec fn Route.has_plain_border(self, index: Int) -> Bool {
+  @legs.get(index) is some(before)
+    and @legs.get(index + 1) is some(after)
+    and not before.stretch.ends_in_junction
+    and (before.stretch.ground, after.stretch.ground) is (:level, :level) | (:stairs, :stairs)
+    and before.stretch.abreast == after.stretch.abreast
+}
+
+// This place is a border that isn't plain, or the end of the route.
+pub spec fn Route.ends_walks_at(self, place: Int) -> Bool {
+  any index, leg in @legs { leg.end == place and not @has_plain_border(index) }
+}
+
+pub spec fn Route.passes_only_plain_borders(self, from: Int, to: Int) -> Bool {
+  every index, leg in @legs {
+    if from < leg.end < to { @has_plain_border(index) }
   }
 }
 

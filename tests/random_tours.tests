@@ -2,7 +2,7 @@
 
 import random { Rng }
 import ../route { Ground, Light, Stretch, Window }
-import ../group { Guest }
+import ../group { Activity, Guest, WrongTurn }
 import ../stories { Story }
 import ../tour { Choice, Figure, LostGuest, Scene, Speech, Tour }
 
@@ -77,6 +77,15 @@ fn Setting.is_single_file(self, place: Int) -> Bool {
   }
 
   false
+}
+
+// Whether a walk goes on past the end of this stretch, as README.md words it.
+fn Setting.ends_in_plain_border(self, index: Size) -> Bool {
+  before = @stretches[index]
+  after = @stretches.get(index + 1) else return false
+  not before.ends_in_junction
+    and before.abreast == after.abreast
+    and (before.ground, after.ground) is (:level, :level) | (:stairs, :stairs)
 }
 
 // Sight as README.md words it, worked out without the library.
@@ -168,7 +177,9 @@ fn Setting.reach(self, scene: Scene, joined: Map<Size, Size>, index: Size) -> In
   }
 
   pace = if stretch.ground is :stairs { @guests[index].stair_pace } else { @guests[index].pace }
-  var to: Int = min(min(from + pace, @end_of(at)), followed - 80)
+  var last = at
+  while @ends_in_plain_border(last) { last += 1 }
+  var to: Int = min(min(from + pace, @end_of(last)), followed - 80)
   while to > from and ahead.count(place => place < to + 80) >= stretch.abreast { to -= 1 }
   max(from, to)
 }
@@ -244,6 +255,79 @@ test "wrong turns and stragglers agree with the scene" (seed: u32) {
       expect setting.end_of(lost.turn.stretch) == scene.guests[lost.guest].place
       expect is_lost(before.guests[lost.guest]) or lost.turn.time == before.time
     }
+  })
+}
+
+// Cuts a level stretch or stairs into pieces, and leaves its windows, corner and junction where
+// they were. Some pieces are far shorter than a step, and some end at a window.
+fn cut(edit rng: Rng, whole: Stretch) -> List<Stretch> {
+  if whole.ground is :crossing(_) { return [whole] }
+
+  var pieces = List<Stretch>(), start = 0
+  while start < whole.length {
+    at_window = whole.windows.map(window => Int(window.at)).filter(at => at > start).min()
+    end = min(whole.length, match rng.below(4) {
+      0 => start + 1 + rng.below(3)
+      1 => at_window else whole.length
+      else => start + 1 + rng.below(200)
+    })
+
+    windows = whole.windows.filter(window => start < window.at <= end)
+    pieces.push(Stretch {
+      ..whole,
+      length: end - start,
+      windows: windows.map(window => Window { ..window, at: window.at - start }),
+      ends_in_corner: whole.ends_in_corner and end == whole.length,
+      ends_in_junction: whole.ends_in_junction and end == whole.length,
+    })
+
+    start = end
+  }
+
+  pieces
+}
+
+fn renumbered(activity: Activity, numbers: [Size]) -> Activity {
+  :lost(turn) = activity else return activity
+  :lost(WrongTurn { ..turn, stretch: numbers[turn.stretch] })
+}
+
+test "cutting stretches into pieces changes nothing in a tour but their numbers" (seed: u32) {
+  var rng = random.new(seed)
+  setting = invent_setting(edit rng)
+
+  // `numbers` has the position of each stretch's last piece.
+  var pieces = List<Stretch>(), numbers = List<Size>()
+  for stretch in setting.stretches {
+    pieces.append(cut(edit rng, stretch))
+    numbers.push(pieces.size - 1)
+  }
+
+  var whole = setting.begin(), detailed = Setting { ..setting, stretches: pieces }.begin()
+  for _ in 0..20 {
+    choice = invent_choice(edit rng)
+    for _ in 0..=rng.below(6) {
+      expect detailed.step(choice) == whole.step(choice)
+
+      scene = whole.scene()
+      expect detailed.scene() == Scene {
+        ..scene,
+        guests: scene.guests.map(guest => Figure {
+          ..guest,
+          activity: renumbered(guest.activity, numbers),
+        }),
+        red_lights: scene.red_lights.map(index => numbers[index]),
+      }
+
+      expect detailed.head_count() == whole.head_count()
+      expect detailed.stragglers(300) == whole.stragglers(300)
+      expect detailed.heard() == whole.heard()
+    }
+  }
+
+  expect detailed.wrong_turns() == whole.wrong_turns().map(lost => LostGuest {
+    ..lost,
+    turn: WrongTurn { ..lost.turn, stretch: numbers[lost.turn.stretch] },
   })
 }
 
