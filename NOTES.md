@@ -2,7 +2,6 @@
 
 ## Open questions
 - **Can a lost guest come back?** The spec's choices are to walk, wait or speak, so the guide only goes forward, and a lost guest stays lost. From then on they aren't counted and hear nothing, even if the guide stands 3 m away around a corner.
-- **Should the way a street is cut into stretches change the tour?** Here a second's walk ends at the end of a stretch, and the rest of that second is lost. Over 100 m at 130 cm a second, a guest who does 100 falls 23 m behind if that's one stretch, and 1 m if it's fifty. The alternative is to carry the rest of the second over.
 - **Is the tail of a closed-up queue straggling?** Here only distance counts. In single file the 13th guest is always over 10 m behind, so a game that waits for `stragglers(1000)` to be empty, as the sample's careful trainee does, would wait forever with a group that large.
 
 ## Rules that must always hold
@@ -14,11 +13,11 @@
 6. No guest goes backward, outruns their own pace for the ground they're on or passes the guide, and nobody overtakes in single file.
 7. The same choices always give the same tour, and a choice that's refused changes nothing.
 8. `in_the_road()` has exactly the guests who are stopped in the road on red.
+9. Cutting a level stretch or stairs into pieces, with the windows, corner and junction left where they were, changes nothing in a tour but the stretches' numbers.
 
 ## Other rules
 - Everyone begins together at the start of the route. Of guests who are level in a queue, the one who has waited there longest goes first, and of those who came in the same second, the one who's first in the list.
 - Guests act on where everyone was when the second began, so a queue sets off one person at a time.
-- A second's walk ends at a tempting window, as it does at the end of a stretch.
 - The guide takes stairs at half the chosen pace, rounded up, and is never held up by guests.
 - A lost guest is nobody to follow. Somebody to follow is the guide, or a guest who is further along the route and isn't lost.
 - A guest who sees nobody to follow at a junction always turns wrong, so luck never hides a trainee's mistake.

@@ -37,6 +37,7 @@ Units are centimeters, seconds and decibels. Stretches, guests, stories and pass
 | `scene()` | Everyone's place, whom each guest follows and which lights are red, for drawing |
 
 ## How the group behaves
+- **Walking.** A second's walk, the guide's or a guest's, goes on over any number of plain borders between stretches. A border is plain when it's no junction, both sides are level or both are stairs, and both fit the same number abreast. A corner, or a change of noise or sight, leaves it plain. Every other border costs the rest of that second: a junction, both curbs of every crossing, either end of the stairs and a change of width. For a guest, so does the first tempting window.
 - **Sight.** Two people see each other unless they're further apart than the `sight` of a stretch between them, or there's a corner between them that's over a meter from both.
 - **Following.** A guest follows the guide if in sight, or else the furthest guest ahead who is, and keeps 80 cm behind them. One who sees nobody walks on, and is lost for good if that's still so at a junction.
 - **Queueing.** A stretch fits `abreast` people side by side. Where that's one, nobody overtakes, except to pass someone at a window.
@@ -50,8 +51,8 @@ For every route, group and series of choices:
 - **Getting lost.** A guest gets lost exactly when they're at a junction and can see nobody to follow. Nobody steps over a junction, and a guest who was in a head count isn't lost in the next second.
 - **Head counts.** A head count has exactly the guests who are in the guide's sight, and none of those is lost.
 - **Lights.** A light keeps its timing, and neither the guide nor a guest steps onto a crossing while it's red.
-- **The guide's pace.** The guide walks at the chosen pace, or half of it rounded up on stairs, and stops short only at a red light or the end of a stretch.
-- **The guests' paces.** No guest goes backward, walks to within 80 cm of the guide or the person they follow, or outruns their own pace for the ground they're on. They go slower only for a red light, the end of a stretch, a window or a wrong turn, or when they've come within 80 cm of someone who's ahead or whose turn is first.
+- **The guide's pace.** The guide walks at the chosen pace, or half of it rounded up on stairs, and stops short only at a red light, the first border that isn't plain or the end of the route.
+- **The guests' paces.** No guest goes backward, walks to within 80 cm of the guide or the person they follow, outruns their own pace for the ground they're on or steps over a border that isn't plain. They go slower only for a red light, such a border, a window or a wrong turn, or when they've come within 80 cm of someone who's ahead or whose turn is first.
 - **Single file.** A guest in single file stays behind everyone ahead who isn't at a window or lost, and never walks to within 80 cm of them. One who's waiting to enter a lane goes in before anyone who comes up later.
 - **Windows.** A guest stops at every window that tempts them and at no other, for as long as the most tempting one in that place keeps them, unless they get lost there.
 - **What the game is told.** `wrong_turns()` has each lost guest once, with the junction and the second. `stragglers()` has each guest who's too far behind and not lost once, with their distance and activity. Both are in order. `scene()` has the time, everyone's place and activity, every red light, and whom each guest follows: the guide if in sight, or else the furthest guest ahead who is. An activity, and the outcome of a step, say what really happened.
@@ -63,6 +64,8 @@ The compiler also checks that no call uses a clock, chance or anything else outs
 The proofs take three things as given, which are only tested: how far a voice carries for each decibel (all 195 values are tried), the 80 cm gap, and the meter within which one sees around a corner.
 
 The proofs don't say that a guest passes someone where there's room, or someone at a window, nor that they wait where a street wider than single file is full. Those are tested against a plain version on invented towns. Also only tested are which reason a refusal gives, and the Rust game.
+
+Cutting a level stretch or stairs into pieces changes nothing in a tour but the stretches' numbers. That's tested by playing invented towns both whole and cut.
 
 A guide who gathers the group after every meter is tested to reach the end, and to lose nobody at a junction from which one can see a meter plus 80 cm for each guest. With a shorter view, even that guide can lose someone.
 

@@ -1,7 +1,7 @@
 // How the guests move. In each second they all act on where everyone was when it began, so nobody
 // reacts faster for coming earlier in the list.
 
-import ./route { Decibels, Pace, Place, Route, Seconds, Window }
+import ./route { Decibels, Leg, Pace, Place, Route, Seconds, Window }
 import ./sight { can_see, horizon }
 
 // How many centimeters a guest keeps behind the person in front.
@@ -279,8 +279,9 @@ pub spec fn Group.is_fair_step(self, route: Route, index: Int, next: Walker, tim
     and route.keeps_pace(from, next.place, guest.pace, guest.stair_pace)
     and route.obeys_lights(from, next.place, time)
     and route.skips_no_junction(from, next.place)
+    and route.passes_only_plain_borders(from, next.place)
     // Otherwise a guest could stride from a wide street past someone in a lane.
-    and route.stays_on_one_leg(from, next.place)
+    and route.stops_before_lanes(from, next.place)
 }
 
 // A guest stays at a window until their time there is up, and otherwise stops at just those windows
@@ -410,17 +411,41 @@ fn Group.next_walker(self, route: Route, index: Size, blocker: Place, time: Size
     else Walker { place, activity: activity_of(route, from, place, time), waited }
 }
 
-// Stops a guest at the first tempting window that their step reaches, if there is one. Of several
-// in one place, the most tempting counts.
+// Stops a guest at the first tempting window that their step reaches, if there is one.
 fn stop_at_window(route: Route, guest: Guest, from: Place, to: Place) -> Walker? {
-  proved require to <= route.length and route.stays_on_one_leg(from, to)
   claim if result is some(stop) { from < stop.place <= to and stop.activity is :browsing(_) }
   claim match result {
     some(stop) => stops_when_tempted(route, guest, from, stop)
     none => is_untempted(route, guest, from, to)
   }
 
-  leg = try route.leg_ahead(from)
+  for leg in route.legs {
+    if to <= leg.start { break }
+    if from < leg.end and first_temptation(leg, guest, from, to) is some((place, seconds)) {
+      return Walker { place, activity: :browsing(seconds) }
+    }
+  }
+
+  none
+}
+
+// Returns the place of this leg's first tempting window that the step reaches, and how long the
+// guest stays there. Of several in one place, the most tempting counts.
+fn first_temptation(leg: Leg, guest: Guest, from: Place, to: Place) -> (Place, Seconds)? {
+  claim if result is some((place, seconds)) {
+    from < place <= to and any window in leg.stretch.windows {
+      leg.start + window.at == place and stay_at(guest, window) == seconds
+    }
+  }
+
+  claim every window in leg.stretch.windows {
+    at = leg.start + window.at
+    if from < at <= to and stay_at(guest, window) > 0 {
+      result is some((place, seconds))
+        and (place < at or (place == at and stay_at(guest, window) <= seconds))
+    }
+  }
+
   var stops = List<(Place, Seconds)>()
   for index, window in leg.stretch.windows {
     invariant every stop in stops {
@@ -445,7 +470,7 @@ fn stop_at_window(route: Route, guest: Guest, from: Place, to: Place) -> Walker?
 
   (place, seconds) = try stops.min_by(((at, stay)) => (at, -stay))
   prove every stop in stops { place < stop.0 or (place == stop.0 and stop.1 <= seconds) }
-  Walker { place, activity: :browsing(seconds) }
+  (place, seconds)
 }
 
 fn activity_of(route: Route, from: Place, to: Place, time: Size) -> Activity {

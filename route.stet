@@ -58,6 +58,12 @@ pub data Stretch {
   ends_in_junction: Bool = false,
 }
 
+// Whether the border between this stretch and the next is plain, so that a walk goes on over it.
+fn Stretch.runs_into(self, next: Stretch) -> Bool {
+  if @ends_in_junction or @ground is :crossing(_) { return false }
+  @ground == next.ground and @abreast == next.abreast
+}
+
 // Why a route was refused. The number is a stretch's position in the route.
 pub type BadRoute = empty | too_long | window_past_end(Size)
 
@@ -142,18 +148,28 @@ pub fn Route.junction_at(self, place: Place) -> Size? {
   @legs.find_where(leg => leg.stretch.ends_in_junction and leg.end == place)
 }
 
-// Returns where one second's walk leads. A step ends where its stretch does, so that nobody can
-// stride past a light or a junction.
+// Returns where one second's walk leads. It goes on over plain borders, and ends at any other, so
+// that nobody can stride past a light or a junction, or onto ground of another kind or width.
 pub fn Route.stride(self, from: Place, pace: Pace, stair_pace: Pace, time: Size) -> Place {
   claim @is_full_stride(from, result, pace, stair_pace, time)
   claim from <= result <= from + max(pace, stair_pace)
-  claim @keeps_pace(from, result, pace, stair_pace)
+  claim @keeps_pace(from, result, pace, stair_pace) and @stops_before_lanes(from, result)
   claim if from <= @length { result <= @length }
   claim @obeys_lights(from, result, time) and @skips_no_junction(from, result)
 
-  leg = @leg_ahead(from) else return from
+  first = @legs.find_where(leg => from < leg.end) else return from
+  leg = @legs[first]
   if from == leg.start and leg.is_red(time) { return from }
-  min(from + if leg.stretch.ground is :stairs { stair_pace } else { pace }, leg.end)
+
+  reach = from + if leg.stretch.ground is :stairs { stair_pace } else { pace }
+  var last = first
+  while @legs[last].end < reach
+      and @legs.get(last + 1) is some(next)
+      and @legs[last].stretch.runs_into(next.stretch) {
+    last += 1
+  }
+
+  min(reach, @legs[last].end)
 }
 
 // Someone whom nobody holds up goes at the pace for the ground, and only stops short at a red light
@@ -219,13 +235,16 @@ pub spec fn Route.keeps_pace(self, from: Int, to: Int, pace: Int, stair_pace: In
   }
 }
 
+// Going from one place to the other covers no single file, unless it begins in single file.
+pub spec fn Route.stops_before_lanes(self, from: Int, to: Int) -> Bool {
+  @is_single_file(from) or every leg in @legs {
+    not (leg.stretch.abreast == 1 and from < leg.end and leg.start < to)
+  }
+}
+
 // Going from one place to the other doesn't enter a crossing whose light is red.
 pub spec fn Route.obeys_lights(self, from: Int, to: Int, time: Size) -> Bool {
   every leg in @legs { not (from <= leg.start < to and leg.is_red(time)) }
-}
-
-pub spec fn Route.stays_on_one_leg(self, from: Int, to: Int) -> Bool {
-  every leg in @legs { not (from < leg.end < to) }
 }
 
 pub spec fn Route.skips_no_junction(self, from: Int, to: Int) -> Bool {
