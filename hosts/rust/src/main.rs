@@ -167,6 +167,15 @@ mod tests {
     use std::{sync::mpsc, thread, time::Duration};
     use stet_tour::{Ground, Guest, Light, Stretch};
 
+    /// Fails the test if `work` seems to go on forever.
+    fn in_time<T: Send + 'static>(work: impl FnOnce() -> T + Send + 'static) -> T {
+        let (done, result) = mpsc::channel();
+        thread::spawn(move || _ = done.send(work()));
+        result
+            .recv_timeout(Duration::from_secs(20))
+            .expect("the trainee never stopped waiting")
+    }
+
     /// Leads twelve guests to `place` on a road that's crossed in two halves, and gathers them.
     fn gather_on_divided_road(first: Light, second: Light, place: i64) -> Tour {
         let half = |light, abreast| Stretch {
@@ -179,14 +188,10 @@ mod tests {
         let mut tour = Tour::new(&route, &vec![Guest::with_defaults(); 12], &[]).unwrap();
         walk_to(&mut tour, place, Trainee::Hasty).unwrap();
 
-        let (done, gathered) = mpsc::channel();
-        thread::spawn(move || {
+        in_time(move || {
             gather(&mut tour).unwrap();
-            _ = done.send(tour);
-        });
-        gathered
-            .recv_timeout(Duration::from_secs(20))
-            .expect("the group never gathered")
+            tour
+        })
     }
 
     fn light(green: i64, offset: u32) -> Light {
@@ -225,6 +230,33 @@ mod tests {
                     assert_eq!(places(&tour), gathered, "{green} {offset} {place}");
                 }
             }
+        }
+    }
+
+    /// Has the careful trainee lead this many default guests to the end of the route.
+    fn lead_carefully(route: &[Stretch], guests: usize) -> Tour {
+        let end = route.iter().map(|stretch| stretch.length).sum();
+        let mut tour = Tour::new(route, &vec![Guest::with_defaults(); guests], &[]).unwrap();
+        in_time(move || {
+            walk_to(&mut tour, end, Trainee::Careful).unwrap();
+            tour
+        })
+    }
+
+    #[test]
+    fn the_careful_trainee_walks_on_when_the_tail_of_a_closed_up_group_is_far_back() {
+        for (abreast, guests) in [(3, 37), (1, 13)] {
+            let street = Stretch {
+                abreast,
+                ..Stretch::with_defaults(5000)
+            };
+            let mut tour = lead_carefully(&[street], guests);
+            assert_eq!(tour.scene().unwrap().guide, 5000);
+
+            gather(&mut tour).unwrap();
+            let stragglers = tour.stragglers(STRAGGLING).unwrap();
+            assert_eq!(stragglers.len(), 1);
+            assert_eq!(stragglers[0].behind, 1040);
         }
     }
 
