@@ -165,7 +165,7 @@ fn main() -> Result<()> {
 mod tests {
     use super::*;
     use std::{sync::mpsc, thread, time::Duration};
-    use stet_tour::{Ground, Guest, Light, Stretch};
+    use stet_tour::{Ground, Guest, Light, Stretch, Window};
 
     /// Fails the test if `work` seems to go on forever.
     fn in_time<T: Send + 'static>(work: impl FnOnce() -> T + Send + 'static) -> T {
@@ -258,6 +258,76 @@ mod tests {
             assert_eq!(stragglers.len(), 1);
             assert_eq!(stragglers[0].behind, 1040);
         }
+    }
+
+    #[test]
+    fn the_careful_trainee_gets_to_the_end_whatever_the_group_and_the_lights() {
+        let brief = |red, offset| Light {
+            green: 1,
+            red,
+            offset,
+        };
+        for guests in [0, 1, 12, 13, 37, 100] {
+            for abreast in [1, 3] {
+                for (first, second) in [
+                    (brief(1, 0), brief(1, 0)),
+                    (brief(1, 0), brief(1, 1)),
+                    (brief(5, 0), brief(5, 3)),
+                    (light(20, 0), light(20, 30)),
+                ] {
+                    let stretch = |length, ground| Stretch {
+                        ground,
+                        abreast,
+                        ..Stretch::with_defaults(length)
+                    };
+                    let route = [
+                        stretch(1200, Ground::Level),
+                        stretch(400, Ground::Crossing(first)),
+                        stretch(400, Ground::Crossing(second)),
+                        stretch(300, Ground::Stairs),
+                    ];
+                    assert_eq!(lead_carefully(&route, guests).scene().unwrap().guide, 2300);
+                }
+            }
+        }
+    }
+
+    #[test]
+    fn the_careful_trainee_only_leaves_a_straggler_once_the_group_has_closed_up() {
+        let street = Stretch {
+            windows: vec![Window {
+                at: 1500,
+                wares: "books".into(),
+            }],
+            ..Stretch::with_defaults(5000)
+        };
+        for size in [2, 37, 60] {
+            let mut guests = vec![Guest::with_defaults(); size];
+            guests[0].pace = 20;
+            guests[1].temptations = [("books".to_string(), 90)].into();
+            let mut tour = Tour::new(&[street.clone()], &guests, &[]).unwrap();
+            for from in (0..4900).step_by(100) {
+                tour = in_time(move || {
+                    walk_to(&mut tour, from + 100, Trainee::Careful).unwrap();
+                    tour
+                });
+
+                let mut places = places(&tour);
+                places.sort_by_key(|place| -place);
+                let rows = (0..size as i64).map(|rank| (from - 80 * (1 + rank / 3)).max(0));
+                assert!(
+                    from - places[size - 1] <= 1000 || rows.eq(places),
+                    "{size} {from}"
+                );
+            }
+        }
+    }
+
+    #[test]
+    fn the_careful_trainee_waits_no_longer_than_the_old_town_needs() {
+        let (_, log) = play(Trainee::Careful).unwrap();
+        let times: Vec<_> = log.iter().map(|line| &line[..4]).collect();
+        assert_eq!(times, ["2:17", "6:51", "9:44"]);
     }
 
     #[test]
