@@ -2,7 +2,6 @@
 
 ## Open questions
 - **Can a lost guest come back?** The spec's choices are to walk, wait or speak, so the guide only goes forward, and a lost guest stays lost. From then on they aren't counted and hear nothing, even if the guide stands 3 m away around a corner.
-- **Is the tail of a closed-up queue straggling?** Here only distance counts. In single file the 13th guest is always over 10 m behind, so a game that waits for `stragglers(1000)` to be empty, as the sample's careful trainee does, would wait forever with a group that large.
 
 ## Rules that must always hold
 1. A guest hears a passage only while within earshot, given the street noise.
@@ -14,6 +13,7 @@
 7. The same choices always give the same tour, and a choice that's refused changes nothing.
 8. `in_the_road()` has exactly the guests who are stopped in the road on red.
 9. Cutting a level stretch or stairs into pieces, with the windows, corner and junction left where they were, changes nothing in a tour but the stretches' numbers.
+10. The sample's careful trainee gets to the end, however large the group.
 
 ## Other rules
 - Everyone begins together at the start of the route. Of guests who are level in a queue, the one who has waited there longest goes first, and of those who came in the same second, the one who's first in the list.
@@ -33,5 +33,7 @@
 - A voice that's quieter than the noise plus a guest's hearing loss doesn't reach that guest at any distance.
 - The guide speaks standing still. Any other choice breaks a passage off, and it then starts again from its beginning. Passages may be told in any order.
 - A head count takes no time, and a lost guest isn't a straggler.
+- Only distance makes a straggler, so the tail of a closed-up group can be one: in single file the 13th guest is always over 10 m behind.
+- The sample's careful trainee waits while anyone is over 10 m behind, and walks on once waiting can bring nobody closer. If a guest is at a red light, it waits for green to find that out.
 - Stragglers who are equally far behind, and guests who got lost in the same second, are reported in the order of the guest list.
 - A route is refused if it's empty, is longer than 40,000 km or has a window past the end of its stretch. A passage, a light's phase and a stay at a window each last from a second to a day.

@@ -43,6 +43,8 @@ Units are centimeters, seconds and decibels. Stretches, guests, stories and pass
 - **Queueing.** A stretch fits `abreast` people side by side. Where that's one, nobody overtakes, except to pass someone at a window.
 - **Hearing.** A voice is measured at a meter, and fades by 6 dB each time the distance doubles. It has to match the loudest stretch between speaker and listener, plus the listener's `hearing_loss`. Each second of a passage is heard or missed by itself, so telling it again fills in the gaps.
 
+A large group's tail can be far behind even when it has closed up, so don't just wait for `stragglers` to be empty. The sample's `gather` also stops once nobody can come closer.
+
 NOTES.md has the smaller rules.
 
 ## What's proved
@@ -63,7 +65,7 @@ The compiler also checks that no call uses a clock, chance or anything else outs
 ## What's only tested
 The proofs take three things as given, which are only tested: how far a voice carries for each decibel (all 195 values are tried), the 80 cm gap, and the meter within which one sees around a corner.
 
-The proofs don't say that a guest passes someone where there's room, or someone at a window, nor that they wait where a street wider than single file is full. Those are tested against a plain version on invented towns. Also only tested are which reason a refusal gives, and the Rust game.
+The proofs don't say that a guest passes someone where there's room, or someone at a window, nor that they wait where a street wider than single file is full. Those are tested against a plain version on invented towns. Also only tested are which reason a refusal gives, and the Rust game, whose careful trainee is tested to arrive with groups of up to 100.
 
 Cutting a level stretch or stairs into pieces changes nothing in a tour but the stretches' numbers. That's tested by playing invented towns both whole and cut.
 

@@ -16,7 +16,7 @@ const VOICE: i64 = 72;
 enum Trainee {
     /// Strides ahead, and starts talking on arrival.
     Hasty,
-    /// Waits for stragglers, and lets the group gather before a story.
+    /// Waits for stragglers while that helps, and lets the group gather before a story.
     Careful,
 }
 
@@ -26,23 +26,26 @@ fn walk_to(tour: &mut Tour, place: i64, trainee: Trainee) -> Result<()> {
         if left == 0 {
             return Ok(());
         }
-        let choice = match trainee {
-            Trainee::Hasty => Choice::Walk(left.min(160)),
-            Trainee::Careful if tour.stragglers(STRAGGLING)?.is_empty() => {
-                Choice::Walk(left.min(110))
+        let pace = match trainee {
+            Trainee::Hasty => 160,
+            Trainee::Careful => {
+                gather(tour, STRAGGLING)?;
+                110
             }
-            Trainee::Careful => Choice::Wait,
         };
-        tour.step(&choice)?;
+        // A trainee who gathered the group again between tries could miss every green.
+        while tour.step(&Choice::Walk(left.min(pace)))? == Outcome::HeldAtLight {}
     }
 }
 
-/// Waits until nobody can come any closer. A guest at a curb is only `Standing` while its light is
-/// green, so it's enough that each has been standing at some time since anyone last stirred.
-fn gather(tour: &mut Tour) -> Result<()> {
+/// Waits until nobody is more than `allowed` centimeters behind, or else until nobody can come any
+/// closer, since the tail of a large group may never be that near. A guest at a curb is only
+/// `Standing` while its light is green, so it's enough that each has been standing at some time
+/// since anyone last stirred.
+fn gather(tour: &mut Tour, allowed: usize) -> Result<()> {
     let mut before = tour.scene()?.guests;
     let mut settled = vec![false; before.len()];
-    while settled.contains(&false) {
+    while settled.contains(&false) && !tour.stragglers(allowed)?.is_empty() {
         tour.step(&Choice::Wait)?;
         let after = tour.scene()?.guests;
         if before.iter().zip(&after).any(has_stirred) {
@@ -81,7 +84,7 @@ fn play(trainee: Trainee) -> Result<(Tour, Vec<String>)> {
     for (story, stop) in stops.iter().enumerate() {
         walk_to(&mut tour, stop.place, trainee)?;
         if trainee == Trainee::Careful {
-            gather(&mut tour)?;
+            gather(&mut tour, 0)?;
         }
 
         let (time, seen) = (clock(tour.scene()?.time), tour.head_count()?.len());
@@ -109,7 +112,7 @@ fn play(trainee: Trainee) -> Result<(Tour, Vec<String>)> {
     }
 
     // Someone who is still on the way may yet get lost, so the debrief waits for them.
-    gather(&mut tour)?;
+    gather(&mut tour, 0)?;
     Ok((tour, log))
 }
 
@@ -189,7 +192,7 @@ mod tests {
         walk_to(&mut tour, place, Trainee::Hasty).unwrap();
 
         in_time(move || {
-            gather(&mut tour).unwrap();
+            gather(&mut tour, 0).unwrap();
             tour
         })
     }
@@ -253,7 +256,7 @@ mod tests {
             let mut tour = lead_carefully(&[street], guests);
             assert_eq!(tour.scene().unwrap().guide, 5000);
 
-            gather(&mut tour).unwrap();
+            gather(&mut tour, 0).unwrap();
             let stragglers = tour.stragglers(STRAGGLING).unwrap();
             assert_eq!(stragglers.len(), 1);
             assert_eq!(stragglers[0].behind, 1040);
@@ -312,13 +315,12 @@ mod tests {
                     tour
                 });
 
-                let mut places = places(&tour);
-                places.sort_by_key(|place| -place);
-                let rows = (0..size as i64).map(|rank| (from - 80 * (1 + rank / 3)).max(0));
-                assert!(
-                    from - places[size - 1] <= 1000 || rows.eq(places),
-                    "{size} {from}"
-                );
+                // Three fit abreast, so a guest has no room within 80 cm of the third person ahead.
+                let mut queue = [vec![from; 3], places(&tour)].concat();
+                queue.sort_by_key(|place| -place);
+                let is_closed_up = queue.windows(4).all(|four| four[0] - four[3] <= 80);
+                let is_near = from - queue.last().unwrap() <= 1000;
+                assert!(is_near || is_closed_up, "{from} {queue:?}");
             }
         }
     }
