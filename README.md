@@ -1,5 +1,5 @@
 # Keeping the Tour Together
-A library for a Rust game that trains city guides. The game keeps the map and the controls, and supplies a route, guests, stories and the trainee's choice for each second: walk, wait or speak. The library stretches the group through lights, stairs, narrow lanes and shop windows, and reports stragglers, wrong turns, head counts and how much of each story everyone heard. It uses no chance, so the same choices give the same tour.
+A library for a Rust game that trains city guides. The game keeps the map and the controls, and supplies a route, guests, stories and the trainee's choice for each second: walk, wait or speak. The library stretches the group through lights, stairs, narrow lanes and shop windows, and reports stragglers, wrong turns, guests left in the road, head counts and how much of each story everyone heard. It uses no chance, so the same choices give the same tour.
 
 ## Running it
 Build the crate, and run the small game in hosts/rust, where a hasty and a careful trainee lead the same group:
@@ -32,6 +32,7 @@ Units are centimeters, seconds and decibels. Stretches, guests, stories and pass
 | `step(choice)` | Plays one second, and says what came of it |
 | `head_count()` | The guests whom the guide can see |
 | `stragglers(allowed)` | The guests who are further behind than that, and what they're doing |
+| `in_the_road()` | The guests who are standing or browsing between the curbs of a crossing that's red |
 | `wrong_turns()` | Who got lost, at which junction and when |
 | `heard()` | For each story and guest, the seconds heard of each passage |
 | `scene()` | Everyone's place, whom each guest follows and which lights are red, for drawing |
@@ -53,6 +54,7 @@ For every route, group and series of choices:
 - **Getting lost.** A guest gets lost exactly when they're at a junction and can see nobody to follow. Nobody steps over a junction, and a guest who was in a head count isn't lost in the next second.
 - **Head counts.** A head count has exactly the guests who are in the guide's sight, and none of those is lost.
 - **Lights.** A light keeps its timing, and neither the guide nor a guest steps onto a crossing while it's red.
+- **In the road.** `in_the_road()` has exactly the guests who are standing or browsing strictly between the curbs of a crossing that the scene shows as red, in the order of the guest list.
 - **The guide's pace.** The guide walks at the chosen pace, or half of it rounded up on stairs, and stops short only at a red light, the first border that isn't plain or the end of the route.
 - **The guests' paces.** No guest goes backward, walks to within 80 cm of the guide or the person they follow, outruns their own pace for the ground they're on or steps over a border that isn't plain. They go slower only for a red light, such a border, a window or a wrong turn, or when they've come within 80 cm of someone who's ahead or whose turn is first.
 - **Single file.** A guest in single file stays behind everyone ahead who isn't at a window or lost, and never walks to within 80 cm of them. One who's waiting to enter a lane goes in before anyone who comes up later.

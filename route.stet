@@ -148,6 +148,11 @@ pub fn Route.junction_at(self, place: Place) -> Size? {
   @legs.find_where(leg => leg.stretch.ends_in_junction and leg.end == place)
 }
 
+// Whether `place` is strictly between the curbs of a crossing whose light is red.
+pub fn Route.is_in_road_on_red(self, place: Place, time: Size) -> Bool {
+  @leg_ahead(place) is some(leg) and leg.start < place and leg.is_red(time)
+}
+
 // Returns where one second's walk leads. It goes on over plain borders, and ends at any other, so
 // that nobody can stride past a light or a junction, or onto ground of another kind or width.
 pub fn Route.stride(self, from: Place, pace: Pace, stair_pace: Pace, time: Size) -> Place {

@@ -288,6 +288,28 @@ export fn Tour.stragglers(self, allowed: Size) -> List<Straggler> uses nothing {
   stragglers
 }
 
+// Returns the guests who are standing or browsing between the curbs of a crossing that's red now,
+// in order. Someone who's still walking across, or is exactly at a curb, isn't among them.
+export fn Tour.in_the_road(self) -> List<Size> uses nothing {
+  claim result == range_list(0, @group.walkers.size).filter(guest => @is_stopped_on_red(guest))
+
+  var stopped = List<Size>()
+  for guest, walker in @group.walkers {
+    if walker.activity is :standing | :browsing(_)
+        and @route.is_in_road_on_red(walker.place, @time) {
+      stopped.push(guest)
+    }
+  }
+
+  stopped
+}
+
+spec fn Tour.is_stopped_on_red(self, guest: Int) -> Bool {
+  walker = @group.walkers[guest]
+  walker.activity is :standing | :browsing(_)
+    and any leg in @route.legs { leg.start < walker.place < leg.end and leg.is_red(@time) }
+}
+
 // Returns every wrong turn so far, earliest first.
 export fn Tour.wrong_turns(self) -> List<LostGuest> uses nothing {
   // Each entry is a guest's own wrong turn, and each lost guest has one entry.

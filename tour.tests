@@ -362,6 +362,57 @@ test "each straggler is reported with what they're doing" {
   ]
 }
 
+// Three stretches of 10 m, of which the second is a crossing that's red from 30 to 59 seconds.
+fn road_tour(guests: [Guest], windows: [Window] = []) -> Tour {
+  street = Stretch { length: 1000 }
+  road = Stretch { ..street, ground: :crossing(Light { green: 30, red: 30 }), windows }
+  silent_tour([street, road, street], guests)
+}
+
+fn Tour.walk_to(edit self, place: Int) {
+  while @scene().guide < place { _ = @step(:walk(min(130, place - @scene().guide))) }
+}
+
+fn Tour.wait_until(edit self, time: Int) { @keep_on(:wait, time - @scene().time) }
+
+test "a guide who stops a meter past a crossing leaves six of nine in the road while it's red" {
+  var tour = road_tour(List.filled(9, Guest {}))
+  tour.walk_to(2100)
+  for time in [29, 30, 59, 60] {
+    tour.wait_until(time)
+    expect tour.in_the_road() == if 30 <= time < 60 { [3, 4, 5, 6, 7, 8] } else { [] }
+  }
+}
+
+test "a guest who's exactly at either curb isn't in the road" {
+  var near = road_tour(List.filled(9, Guest {}))
+  near.walk_to(1160)
+  near.wait_until(30)
+  expect near.places()[..6] == [1080, 1080, 1080, 1000, 1000, 1000]
+  expect near.in_the_road() == [0, 1, 2]
+
+  var far = road_tour(List.filled(4, Guest {}))
+  far.walk_to(2080)
+  far.wait_until(30)
+  expect far.places() == [2000, 2000, 2000, 1920] and far.in_the_road() == [3]
+}
+
+test "a guest who's still walking across on red isn't in the road" {
+  var tour = road_tour([Guest { pace: 50 }])
+  tour.keep_on(:walk(130), 30)
+  expect tour.scene().red_lights == [1]
+  expect tour.places() == [1450] and tour.activities() == [:walking] and tour.in_the_road() == []
+}
+
+test "a guest who browses on a crossing is in the road once it's red" {
+  var tour = road_tour([Guest {}, fond_of("books", 60)], [Window { at: 500, wares: "books" }])
+  tour.keep_on(:walk(130), 29)
+  expect tour.activities()[1] is :browsing(_) and tour.in_the_road() == []
+
+  tour.keep_on(:wait, 1)
+  expect tour.in_the_road() == [1]
+}
+
 // At 72 dB over 60 dB of noise, a voice carries 4 m.
 fn speak(story: Size, passage: Size) -> Choice { :speak(Speech { story, passage, voice: 72 }) }
 

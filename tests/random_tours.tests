@@ -258,6 +258,23 @@ test "wrong turns and stragglers agree with the scene" (seed: u32) {
   })
 }
 
+test "those in the road are those whom the scene shows stopped on a red crossing" (seed: u32) {
+  play_at_random(seed, (setting, before, tour) => {
+    scene = tour.scene()
+    var stopped = List<Size>()
+    for index, guest in scene.guests {
+      is_still = guest.place == before.guests[index].place or guest.activity is :browsing(_)
+      is_on_red = scene.red_lights.any(at => {
+        0 < setting.end_of(at) - guest.place < setting.stretches[at].length
+      })
+
+      if is_still and is_on_red { stopped.push(index) }
+    }
+
+    expect tour.in_the_road() == stopped
+  })
+}
+
 // Cuts a level stretch or stairs into pieces, and leaves its windows, corner and junction where
 // they were. Some pieces are far shorter than a step, and some end at a window.
 fn cut(edit rng: Rng, whole: Stretch) -> List<Stretch> {
@@ -321,6 +338,7 @@ test "cutting stretches into pieces changes nothing in a tour but their numbers"
 
       expect detailed.head_count() == whole.head_count()
       expect detailed.stragglers(300) == whole.stragglers(300)
+      expect detailed.in_the_road() == whole.in_the_road()
       expect detailed.heard() == whole.heard()
     }
   }
