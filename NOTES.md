@@ -25,7 +25,7 @@
 - Even a patient guide can lose guests where a junction's view is shorter than the group. With a `sight` of 80 cm or less beyond one, no guide gets anyone through.
 - Guests step onto a green crossing even if there's no room on the far side, so a guide who stops just past one leaves them in the road.
 - A guest is in the road while standing or browsing strictly between the curbs of a crossing that the scene shows as red. One who's still walking across, or is exactly at either curb, isn't.
-- The sample's debrief names each guest who was ever in the road, with the first such time.
+- The sample's debrief names each guest who was ever in the road, in list order, with the first such time.
 - A guest at a curb is `at_red_light` whenever it's red, even if they've no room to go on. So a group that has closed up may never all be `standing` at once.
 - A guest stops at every window of wares that tempt them, even with nobody in sight. Of several windows in one place, only the most tempting counts.
 - A guest at a window steps out of the queue, but can still be followed, and still listens. They rejoin it behind anyone who's waiting in that place.

@@ -2,9 +2,11 @@
 //! debrief.
 
 mod old_town;
+mod watched;
 
 use std::error::Error;
 use stet_tour::{Activity, Choice, Figure, Outcome, Speech, Tour};
+use watched::WatchedTour;
 
 type Result<T> = std::result::Result<T, Box<dyn Error>>;
 
@@ -20,7 +22,7 @@ enum Trainee {
     Careful,
 }
 
-fn walk_to(tour: &mut Tour, place: i64, trainee: Trainee) -> Result<()> {
+fn walk_to(tour: &mut WatchedTour, place: i64, trainee: Trainee) -> Result<()> {
     loop {
         let left = place - tour.scene()?.guide;
         if left == 0 {
@@ -42,7 +44,7 @@ fn walk_to(tour: &mut Tour, place: i64, trainee: Trainee) -> Result<()> {
 /// closer, since the tail of a large group may never be that near. A guest at a curb is only
 /// `Standing` while its light is green, so it's enough that each has been standing at some time
 /// since anyone last stirred.
-fn gather(tour: &mut Tour, allowed: usize) -> Result<()> {
+fn gather(tour: &mut WatchedTour, allowed: usize) -> Result<()> {
     let mut before = tour.scene()?.guests;
     let mut settled = vec![false; before.len()];
     while settled.contains(&false) && !tour.stragglers(allowed)?.is_empty() {
@@ -70,7 +72,7 @@ fn has_stirred((before, after): (&Figure, &Figure)) -> bool {
 }
 
 /// Plays the whole tour, and returns it with a log of what the trainee found at each stop.
-fn play(trainee: Trainee) -> Result<(Tour, Vec<String>)> {
+fn play(trainee: Trainee) -> Result<(WatchedTour, Vec<String>)> {
     let route: Vec<_> = old_town::streets()
         .into_iter()
         .map(|street| street.stretch)
@@ -79,7 +81,7 @@ fn play(trainee: Trainee) -> Result<(Tour, Vec<String>)> {
     let stops = old_town::stops();
     let stories: Vec<_> = stops.iter().map(|stop| stop.story.clone()).collect();
 
-    let mut tour = Tour::new(&route, &guests, &stories)?;
+    let mut tour = WatchedTour::new(Tour::new(&route, &guests, &stories)?);
     let mut log = Vec::new();
     for (story, stop) in stops.iter().enumerate() {
         walk_to(&mut tour, stop.place, trainee)?;
@@ -131,23 +133,35 @@ fn describe(activity: &Activity) -> &'static str {
     }
 }
 
+/// Returns a line for each guest who was ever in the road on red.
+fn road_warnings(tour: &WatchedTour, names: &[&str]) -> Vec<String> {
+    let firsts = tour.first_in_the_road().iter();
+    firsts
+        .map(|(&guest, &time)| {
+            let (name, time) = (names[guest], clock(time));
+            format!("{name} was left in the road on red, first at {time}")
+        })
+        .collect()
+}
+
 fn debrief(trainee: Trainee) -> Result<()> {
     let (tour, log) = play(trainee)?;
-    let (streets, guests) = (old_town::streets(), old_town::guests());
+    let streets = old_town::streets();
+    let names: Vec<_> = old_town::guests().iter().map(|(name, _)| *name).collect();
     println!("{trainee:?} trainee\n{}", log.join("\n"));
+    for warning in road_warnings(&tour, &names) {
+        println!("{warning}");
+    }
     for lost in tour.wrong_turns()? {
-        let (name, street) = (guests[lost.guest].0, streets[lost.turn.stretch].name);
+        let (name, street) = (names[lost.guest], streets[lost.turn.stretch].name);
         println!(
             "{name} took a wrong turn after {street}, at {}",
             clock(lost.turn.time)
         );
     }
 
-    let names: String = guests
-        .iter()
-        .map(|(name, _)| format!("{name:>6}"))
-        .collect();
-    println!("{:18}{names}", "Heard");
+    let heading: String = names.iter().map(|name| format!("{name:>6}")).collect();
+    println!("{:18}{heading}", "Heard");
     for (stop, row) in old_town::stops().iter().zip(tour.heard()?) {
         let shares: String = row
             .iter()
@@ -170,6 +184,10 @@ mod tests {
     use std::{sync::mpsc, thread, time::Duration};
     use stet_tour::{Ground, Guest, Light, Stretch, Window};
 
+    fn begin(route: &[Stretch], guests: &[Guest]) -> WatchedTour {
+        WatchedTour::new(Tour::new(route, guests, &[]).unwrap())
+    }
+
     /// Fails the test if `work` seems to go on forever.
     fn in_time<T: Send + 'static>(work: impl FnOnce() -> T + Send + 'static) -> T {
         let (done, result) = mpsc::channel();
@@ -180,7 +198,7 @@ mod tests {
     }
 
     /// Leads twelve guests to `place` on a road that's crossed in two halves, and gathers them.
-    fn gather_on_divided_road(first: Light, second: Light, place: i64) -> Tour {
+    fn gather_on_divided_road(first: Light, second: Light, place: i64) -> WatchedTour {
         let half = |light, abreast| Stretch {
             ground: Ground::Crossing(light),
             abreast,
@@ -188,7 +206,7 @@ mod tests {
         };
         let street = Stretch::with_defaults(1000);
         let route = [street.clone(), half(first, 2), half(second, 1), street];
-        let mut tour = Tour::new(&route, &vec![Guest::with_defaults(); 12], &[]).unwrap();
+        let mut tour = begin(&route, &vec![Guest::with_defaults(); 12]);
         walk_to(&mut tour, place, Trainee::Hasty).unwrap();
 
         in_time(move || {
@@ -237,9 +255,9 @@ mod tests {
     }
 
     /// Has the careful trainee lead this many default guests to the end of the route.
-    fn lead_carefully(route: &[Stretch], guests: usize) -> Tour {
+    fn lead_carefully(route: &[Stretch], guests: usize) -> WatchedTour {
         let end = route.iter().map(|stretch| stretch.length).sum();
-        let mut tour = Tour::new(route, &vec![Guest::with_defaults(); guests], &[]).unwrap();
+        let mut tour = begin(route, &vec![Guest::with_defaults(); guests]);
         in_time(move || {
             walk_to(&mut tour, end, Trainee::Careful).unwrap();
             tour
@@ -308,7 +326,7 @@ mod tests {
             let mut guests = vec![Guest::with_defaults(); size];
             guests[0].pace = 20;
             guests[1].temptations = [("books".to_string(), 90)].into();
-            let mut tour = Tour::new(&[street.clone()], &guests, &[]).unwrap();
+            let mut tour = begin(&[street.clone()], &guests);
             for from in (0..4900).step_by(100) {
                 tour = in_time(move || {
                     walk_to(&mut tour, from + 100, Trainee::Careful).unwrap();
@@ -362,6 +380,35 @@ mod tests {
             .map(|lost| (lost.guest, lost.turn.stretch))
             .collect();
         assert_eq!(lost, [(4, 3)]);
+    }
+
+    #[test]
+    fn the_debrief_names_each_guest_who_was_ever_in_the_road_with_the_first_time() {
+        let street = Stretch::with_defaults(1000);
+        let road = Stretch {
+            ground: Ground::Crossing(light(30, 0)),
+            ..street.clone()
+        };
+        let mut guests = vec![Guest::with_defaults(); 5];
+        guests[0].pace = 50;
+        let names = ["Ada", "Bruno", "Chiyo", "Dev", "Elke"];
+
+        // The guide stands through two red lights. Ada is still walking when the first one begins.
+        let mut tour = begin(&[street.clone(), road, street], &guests);
+        walk_to(&mut tour, 2100, Trainee::Hasty).unwrap();
+        while tour.scene().unwrap().time < 100 {
+            tour.step(&Choice::Wait).unwrap();
+        }
+        walk_to(&mut tour, 3000, Trainee::Hasty).unwrap();
+
+        assert_eq!(tour.in_the_road().unwrap(), []);
+        assert_eq!(
+            road_warnings(&tour, &names),
+            [
+                "Ada was left in the road on red, first at 0:41",
+                "Elke was left in the road on red, first at 0:30",
+            ]
+        );
     }
 
     #[test]

@@ -1,0 +1,45 @@
+//! The library only says who is in the road now, so the game has to look after every second.
+
+use crate::Result;
+use std::collections::btree_map::{BTreeMap, Entry};
+use std::ops::Deref;
+use stet_tour::{Choice, Outcome, Tour};
+
+/// A tour that remembers who was ever in the road on red. It can be read like any other, but only
+/// played through its own `step`, so that no second is missed.
+pub struct WatchedTour {
+    tour: Tour,
+    first_in_the_road: BTreeMap<usize, usize>,
+}
+
+impl WatchedTour {
+    pub fn new(tour: Tour) -> Self {
+        Self {
+            tour,
+            first_in_the_road: BTreeMap::new(),
+        }
+    }
+
+    pub fn step(&mut self, choice: &Choice) -> Result<Outcome> {
+        let outcome = self.tour.step(choice)?;
+        for guest in self.tour.in_the_road()? {
+            if let Entry::Vacant(first) = self.first_in_the_road.entry(guest) {
+                first.insert(self.tour.scene()?.time);
+            }
+        }
+        Ok(outcome)
+    }
+
+    /// Each guest who was ever in the road, with the first such time.
+    pub fn first_in_the_road(&self) -> &BTreeMap<usize, usize> {
+        &self.first_in_the_road
+    }
+}
+
+impl Deref for WatchedTour {
+    type Target = Tour;
+
+    fn deref(&self) -> &Tour {
+        &self.tour
+    }
+}
