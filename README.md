@@ -57,6 +57,7 @@ For every route, group and series of choices:
 - **In the road.** `in_the_road()` has exactly the guests who are standing or browsing strictly between the curbs of a crossing that the scene shows as red, in the order of the guest list.
 - **The guide's pace.** The guide walks at the chosen pace, or half of it rounded up on stairs, and stops short only at a red light, the first border that isn't plain or the end of the route.
 - **The guests' paces.** No guest goes backward, walks to within 80 cm of the guide or the person they follow, outruns their own pace for the ground they're on or steps over a border that isn't plain. They go slower only for a red light, such a border, a window or a wrong turn, or when they've come within 80 cm of someone who's ahead or whose turn is first.
+- **Cut streets.** Cutting a level stretch or stairs in two, with the corner and junction left where they were, changes neither where a second's free walk leads, nor who sees whom, nor who's within earshot.
 - **Single file.** A guest in single file stays behind everyone ahead who isn't at a window or lost, and never walks to within 80 cm of them. One who's waiting to enter a lane goes in before anyone who comes up later.
 - **Windows.** A guest stops at every window that tempts them and at no other, for as long as the most tempting one in that place keeps them, unless they get lost there.
 - **What the game is told.** `wrong_turns()` has each lost guest once, with the junction and the second. `stragglers()` has each guest who's too far behind and not lost once, with their distance and activity. Both are in order. `scene()` has the time, everyone's place and activity, every red light, and whom each guest follows: the guide if in sight, or else the furthest guest ahead who is. An activity, and the outcome of a step, say what really happened.
@@ -69,7 +70,7 @@ The proofs take three things as given, which are only tested: how far a voice ca
 
 The proofs don't say that a guest passes someone where there's room, or someone at a window, nor that they wait where a street wider than single file is full. Those are tested against a plain version on invented towns. Also only tested are which reason a refusal gives, and the Rust game, whose careful trainee is tested to arrive with groups of up to 100.
 
-Cutting a level stretch or stairs into pieces changes nothing in a tour but the stretches' numbers. That's tested by playing invented towns both whole and cut.
+That cutting stretches into pieces changes nothing else in a whole tour, but their numbers, is tested by playing invented towns both whole and cut.
 
 A guide who gathers the group after every meter is tested to reach the end, and to lose nobody at a junction from which one can see a meter plus 80 cm for each guest. With a shorter view, even that guide can lose someone.
 
