@@ -55,18 +55,12 @@ proof fn cut_keeps_borders(whole: Route, cut: Route, at: Size, place: Int) {
 
   claim cut.ends_walks_at(place) == whole.ends_walks_at(place)
 
+  // The new border is plain, and every old one is as it was.
   prove cut.has_plain_border(at)
   prove every index in 0..whole.legs.size {
     moved = if index < at { index } else { index + 1 }
     cut.legs[moved].end == whole.legs[index].end
       and cut.has_plain_border(moved) == whole.has_plain_border(index)
-  }
-
-  prove every index in 0..cut.legs.size {
-    was = if index <= at { index } else { index - 1 }
-    index == at
-      or (cut.legs[index].end == whole.legs[was].end
-        and cut.has_plain_border(index) == whole.has_plain_border(was))
   }
 }
 

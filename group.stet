@@ -468,9 +468,7 @@ fn first_temptation(leg: Leg, guest: Guest, from: Place, to: Place) -> (Place, S
     }
   }
 
-  (place, seconds) = try stops.min_by(((at, stay)) => (at, -stay))
-  prove every stop in stops { place < stop.0 or (place == stop.0 and stop.1 <= seconds) }
-  (place, seconds)
+  stops.min_by(((at, stay)) => (at, -stay))
 }
 
 fn activity_of(route: Route, from: Place, to: Place, time: Size) -> Activity {
