@@ -419,9 +419,10 @@ fn stop_at_window(route: Route, guest: Guest, from: Place, to: Place) -> Walker?
     none => is_untempted(route, guest, from, to)
   }
 
-  for leg in route.legs {
+  first = try route.legs.find_where(leg => from < leg.end)
+  for leg in route.legs[first..] {
     if to <= leg.start { break }
-    if from < leg.end and first_temptation(leg, guest, from, to) is some((place, seconds)) {
+    if first_temptation(leg, guest, from, to) is some((place, seconds)) {
       return Walker { place, activity: :browsing(seconds) }
     }
   }
