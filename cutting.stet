@@ -64,22 +64,23 @@ proof fn cut_keeps_borders(whole: Route, cut: Route, at: Size, place: Int) {
   }
 }
 
-pub proof fn cut_keeps_sight(whole: Route, cut: Route, at: Size, back: Place, front: Place) {
+pub proof fn cut_keeps_sight(whole: Route, cut: Route, at: Size, one: Place, other: Place) {
   require is_cut(whole, cut, at)
 
-  claim can_see(cut, back, front) == can_see(whole, back, front)
+  claim can_see(cut, one, other) == can_see(whole, one, other)
 }
 
 pub proof fn cut_keeps_hearing(
   whole: Route,
   cut: Route,
   at: Size,
-  back: Place,
-  front: Place,
+  listener: Place,
+  speaker: Place,
   voice: Decibels,
   loss: Decibels,
 ) {
-  require is_cut(whole, cut, at), back <= front
+  require is_cut(whole, cut, at)
 
-  claim can_hear(cut, back, front, voice, loss) == can_hear(whole, back, front, voice, loss)
+  claim can_hear(cut, listener, speaker, voice, loss)
+    == can_hear(whole, listener, speaker, voice, loss)
 }

@@ -9,9 +9,16 @@ const fading_distances: [Int; 6] = [100, 112, 126, 141, 159, 178]
 // Returns how many centimeters a voice carries if it's `margin` louder than it needs to be.
 fn earshot(margin: Decibels) -> Int { fading_distances[margin % 6] << (margin / 6) }
 
-// The rule of hearing, for a listener at `back` and a speaker at `front`. The voice has to get over
+// The rule of hearing, for a listener who's behind the speaker or ahead. The voice has to get over
 // the listener's hearing loss, and over the noise of every street between them.
-pub spec fn can_hear(route: Route, back: Int, front: Int, voice: Decibels, loss: Decibels) -> Bool {
+pub spec fn can_hear(
+  route: Route,
+  listener: Int,
+  speaker: Int,
+  voice: Decibels,
+  loss: Decibels,
+) -> Bool {
+  (back, front) = (min(listener, speaker), max(listener, speaker))
   carries(front - back, voice - loss) and every leg in route.legs {
     not touches(leg, back, front) or carries(front - back, voice - loss - leg.stretch.noise)
   }
@@ -26,13 +33,14 @@ spec fn touches(leg: Leg, back: Int, front: Int) -> Bool { back <= leg.end and l
 
 pub fn is_within_earshot(
   route: Route,
-  back: Place,
-  front: Place,
+  listener: Place,
+  speaker: Place,
   voice: Decibels,
   loss: Decibels,
 ) -> Bool {
-  claim result == can_hear(route, back, front, voice, loss)
+  claim result == can_hear(route, listener, speaker, voice, loss)
 
+  (back, front) = (min(listener, speaker), max(listener, speaker))
   margin = voice - loss - loudest_noise(route, back, front)
 
   // A voice that carries over the loudest street carries over the quieter ones.

@@ -27,3 +27,11 @@ test "traffic drowns a voice from across the street, and at either curb" {
   expect is_within_earshot(route, 1501, 2500, 76, 0)
     and not is_within_earshot(route, 1500, 2500, 76, 0)
 }
+
+test "a voice carries as far ahead as behind, over the same noise" {
+  route = Route.new([Stretch { length: 1000, noise: 70 }, Stretch { length: 9000, noise: 50 }])
+  expect is_within_earshot(route, 3600, 2000, 74, 0)
+    and not is_within_earshot(route, 3601, 2000, 74, 0)
+  expect is_within_earshot(route, 2000, 1001, 74, 0)
+    and not is_within_earshot(route, 2000, 1000, 74, 0)
+}

@@ -5,7 +5,7 @@ must only panic explicitly
 
 import ./group { Activity, Group, Guest, Leader, Walker, WrongTurn }
 import ./route { BadRoute, Decibels, Pace, Place, Route, Stretch, is_walkable }
-import ./sight { can_see, horizon }
+import ./sight { can_see, is_in_sight }
 import ./sound { can_hear, is_within_earshot }
 import ./stories { Heard, Line, NoSuchPassage, Story, Telling }
 
@@ -244,7 +244,7 @@ export fn Tour.head_count(self) -> List<Size> uses nothing {
 
   var seen = List<Size>()
   for guest, walker in @group.walkers {
-    if not walker.is_lost() and @group.guide <= horizon(@route, walker.place) { seen.push(guest) }
+    if not walker.is_lost() and is_in_sight(@route, walker.place, @group.guide) { seen.push(guest) }
   }
 
   seen
