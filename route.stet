@@ -29,7 +29,7 @@ pub data Light {
   offset: u32 = 0,
 }
 
-// What's underfoot. A crossing's light stands at its start.
+// What's underfoot. A crossing's light holds people at either curb.
 pub type Ground = level | stairs | crossing(Light)
 
 // A shop window.
@@ -200,6 +200,52 @@ pub spec fn Route.is_full_stride(
   }
 }
 
+// Returns where one second's walk toward the start leads. The same borders end it as a walk on.
+pub fn Route.stride_back(self, from: Place, pace: Pace, stair_pace: Pace, time: Size) -> Place {
+  proved require from <= @length
+  claim @is_full_stride_back(from, result, pace, stair_pace, time)
+  claim from - max(pace, stair_pace) <= result <= from
+  claim @keeps_pace(result, from, pace, stair_pace) and @skips_no_junction(result, from)
+  claim @obeys_lights(from, result, time)
+
+  last = @legs.find_last_where(leg => leg.start < from) else return from
+  leg = @legs[last]
+  if from == leg.end and leg.is_red(time) { return from }
+
+  reach = from - if leg.stretch.ground is :stairs { stair_pace } else { pace }
+  var first = last
+  while reach < @legs[first].start
+      and @legs.get(first - 1) is some(previous)
+      and previous.stretch.runs_into(@legs[first].stretch) {
+    first -= 1
+  }
+
+  max(reach, @legs[first].start)
+}
+
+// Someone who walks back goes at the pace for the ground behind them, and only stops short at a red
+// light, the first border that isn't plain or the start of the route.
+pub spec fn Route.is_full_stride_back(
+  self,
+  from: Int,
+  to: Int,
+  pace: Int,
+  stair_pace: Int,
+  time: Size,
+) -> Bool {
+  if from <= 0 { return to == from }
+  @passes_only_plain_borders(to, from) and every leg in @legs {
+    if leg.start < from <= leg.end {
+      reach = from - leg.pace_of(pace, stair_pace)
+      if leg.stops_return(from, time) {
+        to == from
+      } else {
+        to == reach or (reach < to < from and (to == 0 or @ends_walks_at(to)))
+      }
+    }
+  }
+}
+
 // The leg at this position is followed by another, and the border between them is plain.
 pub spec fn Route.has_plain_border(self, index: Int) -> Bool {
   @legs.get(index) is some(before)
@@ -226,6 +272,11 @@ pub spec fn Leg.holds(self, place: Int) -> Bool { @start <= place < @end }
 // Someone at `place` is at this leg's curb, and its light is red.
 pub spec fn Leg.stops(self, place: Int, time: Size) -> Bool { place == @start and @is_red(time) }
 
+// Someone at `place` is at this leg's far curb, and its light is red.
+pub spec fn Leg.stops_return(self, place: Int, time: Size) -> Bool {
+  place == @end and @is_red(time)
+}
+
 pub spec fn Leg.pace_of(self, pace: Int, stair_pace: Int) -> Int {
   match @stretch.ground {
     :stairs => stair_pace
@@ -247,9 +298,11 @@ pub spec fn Route.stops_before_lanes(self, from: Int, to: Int) -> Bool {
   }
 }
 
-// Going from one place to the other doesn't enter a crossing whose light is red.
+// Going from one place to the other doesn't enter a crossing whose light is red, at either curb.
 pub spec fn Route.obeys_lights(self, from: Int, to: Int, time: Size) -> Bool {
-  every leg in @legs { not (from <= leg.start < to and leg.is_red(time)) }
+  every leg in @legs {
+    not ((from <= leg.start < to or to < leg.end <= from) and leg.is_red(time))
+  }
 }
 
 pub spec fn Route.skips_no_junction(self, from: Int, to: Int) -> Bool {
