@@ -52,18 +52,12 @@ pub type Group {
   pub readonly guide: Place,
 }
   claim @walkers.size == @guests.size
-  // Nobody passes the guide.
-  claim every walker in @walkers { walker.place <= @guide }
 
 pub fn Group.new(guests: [Guest]) -> Group {
   Group { guests, walkers: guests.map(_ => Walker { place: 0, activity: :standing }), guide: 0 }
 }
 
-pub fn Group.move_guide(edit self, to: Place) {
-  proved require to >= @guide
-
-  @guide = to
-}
+pub fn Group.move_guide(edit self, to: Place) { @guide = to }
 
 pub fn Group.move_guests(edit self, route: Route, time: Size) {
   proved require @guide <= route.length
@@ -189,12 +183,14 @@ pub spec fn Group.keeps_turns(self, route: Route, after: Group) -> Bool {
 }
 
 // Returns whom someone at `from` follows: the guide if in sight, or else the furthest guest ahead
-// who is.
+// who is. Someone who's further along than the guide follows nobody.
 pub fn Group.leader(self, route: Route, from: Place) -> Leader? {
-  proved require from <= @guide <= route.length
-  claim (result == some(:guide)) == can_see(route, from, @guide)
-  claim (result is not none) == @offers_leader(route, from)
+  proved require @guide <= route.length
+  claim (result == some(:guide)) == (from <= @guide and can_see(route, from, @guide))
+  claim (result is not none) == (from <= @guide and @offers_leader(route, from))
   claim @is_leader(route, from, result)
+
+  if from > @guide { return none }
 
   furthest = horizon(route, from)
   if @guide <= furthest { return :guide }
@@ -223,6 +219,7 @@ pub fn Group.leader(self, route: Route, from: Place) -> Leader? {
 
 // Someone at `from` can see this leader, and nobody better to follow.
 pub spec fn Group.is_leader(self, route: Route, from: Int, leader: Leader?) -> Bool {
+  if from > @guide { return leader is none }
   match leader {
     none => not @offers_leader(route, from)
     some(:guide) => can_see(route, from, @guide)
@@ -253,8 +250,9 @@ spec fn can_follow(route: Route, from: Int, other: Walker) -> Bool {
   not other.is_lost() and other.place > from and can_see(route, from, other.place)
 }
 
-// A guest gets lost exactly when they're at a junction and can see nobody to follow, and then
-// stays as they are. Their wrong turn names that junction and that second.
+// A guest gets lost exactly when they're at a junction, aren't ahead of the guide and can see
+// nobody to follow, and then stays as they are. Their wrong turn names that junction and that
+// second.
 pub spec fn Group.is_lost_by_rule(
   self,
   route: Route,
@@ -264,7 +262,10 @@ pub spec fn Group.is_lost_by_rule(
 ) -> Bool {
   now = @walkers[index]
   if now.is_lost() { return next == now }
-  next.is_lost() == (route.has_junction(now.place) and not @offers_leader(route, now.place))
+  next.is_lost()
+      == (route.has_junction(now.place)
+        and now.place <= @guide
+        and not @offers_leader(route, now.place))
     and if next.activity is :lost(turn) {
       next.place == now.place and route.is_junction(turn.stretch, now.place) and turn.time == time
     }
@@ -373,7 +374,7 @@ pub spec fn Group.is_true_activity(
 
 fn Group.next_walker(self, route: Route, index: Size, blocker: Place, time: Size) -> Walker {
   proved require index < @walkers.size and @guide <= route.length
-  claim result.place <= @guide and @keeps_behind_leader(route, index, result)
+  claim @keeps_behind_leader(route, index, result)
   claim @heeds_windows(route, index, result) and @is_true_activity(route, index, result, time)
   claim if @is_someone_ahead(index, blocker) { @walks_on(route, index, result, time) }
   claim result.place == @walkers[index].place or result.place + gap <= blocker
@@ -392,7 +393,7 @@ fn Group.next_walker(self, route: Route, index: Size, blocker: Place, time: Size
 
   from = walker.place
   leader = @leader(route, from)
-  if leader is none and route.junction_at(from) is some(stretch) {
+  if leader is none and from <= @guide and route.junction_at(from) is some(stretch) {
     return Walker { place: from, activity: :lost(WrongTurn { stretch, time }) }
   }
 
@@ -400,7 +401,8 @@ fn Group.next_walker(self, route: Route, index: Size, blocker: Place, time: Size
     return Walker { place: from, activity: if left > 1 { :browsing(left - 1) } else { :standing } }
   }
 
-  // Between junctions there's only one way to go, so a guest who sees nobody carries on.
+  // Between junctions there's only one way to go, so a guest who sees nobody carries on. Nobody
+  // walks past the guide, so a guest who's further along already waits.
   followed = if leader is some(:guest(other)) { @walkers[other].place } else { @guide }
 
   stride = route.stride(from, guest.pace, guest.stair_pace, time)

@@ -10,7 +10,7 @@ import ./sound { can_hear, is_within_earshot }
 import ./stories { Heard, Line, NoSuchPassage, Story, Telling }
 
 // What the trainee does for one second.
-pub type Choice = walk(Pace) | wait | speak(Speech)
+pub type Choice = walk(Pace) | wait | speak(Speech) | walk_back(Pace)
 
 // The next second of a passage, which the guide stands still to tell. Any other choice breaks the
 // passage off, and it then starts again from its beginning.
@@ -22,7 +22,7 @@ pub data Speech {
 }
 
 // What came of a choice.
-pub type Outcome = walked | held_at_light | at_end | waited | spoke | finished_passage
+pub type Outcome = walked | held_at_light | at_end | waited | spoke | finished_passage | at_start
 
 // A guest, as the game draws them.
 pub data Figure { place: Place, activity: Activity, following: Leader? }
@@ -51,12 +51,10 @@ pub data LostGuest { guest: Size, turn: WrongTurn }
 // A tour that's under way.
 pub type Tour { route: Route, group: Group, telling: Telling, time: Size = 0 }
   claim @group.guide <= @route.length
-  // A lost guest left by a junction, which the guide can never see again.
+  claim every walker in @group.walkers { walker.place <= @route.length }
+  // A lost guest left by a junction.
   claim every walker in @group.walkers {
-    if walker.activity is :lost(turn) {
-      @route.is_junction(turn.stretch, walker.place)
-        and not can_see(@route, walker.place, @group.guide)
-    }
+    if walker.activity is :lost(turn) { @route.is_junction(turn.stretch, walker.place) }
   }
 
 // Begins a tour, with everyone at the start of the route.
@@ -141,6 +139,13 @@ export fn Tour.step(edit self, choice: Choice) -> Outcome fails NoSuchPassage us
     every guest, next in @group.walkers { before.group.keeps_behind_leader(@route, guest, next) }
   }
 
+  // A guest who's further along than the guide stays there, and can't get lost.
+  claim every guest, now in before.group.walkers {
+    if now.place > before.group.guide and not now.is_lost() {
+      @group.walkers[guest].place == now.place and not @group.walkers[guest].is_lost()
+    }
+  }
+
   // Guests stop at the windows that tempt them, and at no others.
   claim if succeeds {
     every guest, next in @group.walkers { before.group.heeds_windows(@route, guest, next) }
@@ -158,13 +163,18 @@ export fn Tour.step(edit self, choice: Choice) -> Outcome fails NoSuchPassage us
 
   claim @route.obeys_lights(before.group.guide, @group.guide, before.time)
 
-  // The guide stands still except to walk, and never goes back.
+  // The guide stands still except to walk, and only goes the chosen way.
   claim @group.guide == before.group.guide
     or (choice is :walk(pace) and 0 < @group.guide - before.group.guide <= pace)
+    or (choice is :walk_back(pace) and 0 < before.group.guide - @group.guide <= pace)
 
   // The guide walks at the chosen pace, and takes stairs at half of it, rounded up.
   claim if choice is :walk(pace) {
     @route.is_full_stride(before.group.guide, @group.guide, pace, (pace + 1) / 2, before.time)
+  }
+
+  claim if choice is :walk_back(pace) {
+    @route.is_full_stride_back(before.group.guide, @group.guide, pace, (pace + 1) / 2, before.time)
   }
 
   claim if succeeds { @is_outcome(before, choice, result) }
@@ -183,6 +193,7 @@ export fn Tour.step(edit self, choice: Choice) -> Outcome fails NoSuchPassage us
   @group.move_guests(@route, @time)
   outcome = match choice {
     :walk(pace) => @walk(pace)
+    :walk_back(pace) => @walk_back(pace)
     :wait => Outcome.waited
     :speak(_) => if @telling.unfinished is none { Outcome.finished_passage } else { Outcome.spoke }
   }
@@ -195,8 +206,13 @@ export fn Tour.step(edit self, choice: Choice) -> Outcome fails NoSuchPassage us
 spec fn Tour.is_outcome(self, before: Tour, choice: Choice, outcome: Outcome) -> Bool {
   from = before.group.guide
   match outcome {
-    :walked => choice is :walk(_) and @group.guide > from
-    :held_at_light => choice is :walk(_) and @route.is_red_at(from, before.time)
+    :walked => choice is :walk(_) | :walk_back(_) and @group.guide != from
+    :held_at_light => match choice {
+      :walk(_) => @route.is_red_at(from, before.time)
+      :walk_back(_) => any leg in @route.legs { leg.stops_return(from, before.time) }
+      else => false
+    }
+    :at_start => choice is :walk_back(_) and from == 0
     :at_end => choice is :walk(_) and from == @route.length
     :waited => choice is :wait
     :spoke => choice is :speak(_) and @telling.unfinished is not none
@@ -237,6 +253,13 @@ fn Tour.walk(edit self, pace: Pace) -> Outcome {
   if to > from { :walked } else if from == @route.length { :at_end } else { :held_at_light }
 }
 
+fn Tour.walk_back(edit self, pace: Pace) -> Outcome {
+  from = @group.guide
+  to = @route.stride_back(from, pace, pace.ceil_div(2), @time)
+  @group.move_guide(to)
+  if to < from { :walked } else if from == 0 { :at_start } else { :held_at_light }
+}
+
 // Returns the guests whom the guide can see now, in order. Counting takes no time.
 export fn Tour.head_count(self) -> List<Size> uses nothing {
   claim result == range_list(0, @group.walkers.size).filter(guest => @guide_sees(guest))
@@ -250,8 +273,10 @@ export fn Tour.head_count(self) -> List<Size> uses nothing {
   seen
 }
 
+// A lost guest is in a side street, and can't be seen even from its junction.
 spec fn Tour.guide_sees(self, guest: Int) -> Bool {
-  can_see(@route, @group.walkers[guest].place, @group.guide)
+  walker = @group.walkers[guest]
+  not walker.is_lost() and can_see(@route, walker.place, @group.guide)
 }
 
 // Returns the guests who are more than `allowed` centimeters behind the guide, furthest back first.

@@ -443,7 +443,7 @@ test "a guest who's still catching up misses the start of a story" {
 test "a passage that's broken off starts again from its beginning" {
   var tour = square_tour([Guest {}])
   tour.keep_on(speak(1, 0), 2)
-  _ = tour.step(each(Choice.wait, Choice.walk(1), speak(0, 0)))
+  _ = tour.step(each(Choice.wait, Choice.walk(1), Choice.walk_back(1), speak(0, 0)))
   expect tour.step(speak(1, 0)) == :spoke and tour.step(speak(1, 0)) == :spoke
   expect tour.passages_heard(1) == [[2]]
   expect tour.step(speak(1, 0)) == :finished_passage and tour.passages_heard(1) == [[3]]
@@ -471,4 +471,125 @@ test "a lost guest hears nothing, however loud the guide" {
   tour.keep_on(:walk(9000), 20)
   tour.keep_on(:speak(Speech { story: 0, passage: 0, voice: 194 }), 1)
   expect tour.passages_heard(0) == [[0]]
+}
+
+test "walking back obeys the light at the far curb, the stairs and the start" {
+  street = Stretch { length: 1000 }
+  road = Stretch { ..street, ground: :crossing(Light { green: 30, red: 30 }) }
+  var tour = silent_tour([street, Stretch { length: 300, ground: :stairs }, road, street], [])
+  tour.keep_on(:walk(500), 7)
+  expect tour.scene().guide == 2800
+
+  tour.wait_until(30)
+  expect tour.step(:walk_back(500)) == :walked and tour.scene().guide == 2300
+  for _ in 31..=59 {
+    expect tour.step(:walk_back(500)) == :held_at_light and tour.scene().guide == 2300
+  }
+
+  for place in [1800, 1300, 1050, 1000, 500, 0] {
+    expect tour.step(:walk_back(500)) == :walked and tour.scene().guide == place
+  }
+
+  expect tour.step(:walk_back(500)) == :at_start and tour.scene().time == 67
+}
+
+test "the guide's pace back down the stairs is rounded up too" {
+  for (pace, descended) in [(1, 1), (2, 1), (121, 61)] {
+    var tour = silent_tour([Stretch { length: 500, ground: :stairs }], [])
+    tour.keep_on(:walk(1000), 1)
+    expect tour.step(:walk_back(pace)) == :walked and tour.scene().guide == 500 - descended
+  }
+}
+
+fn Tour.walk_back_to(edit self, place: Int) {
+  while @scene().guide > place { _ = @step(:walk_back(min(130, @scene().guide - place))) }
+}
+
+// A guest has come up to a junction at 2000, which is 10 m past a corner.
+fn tour_at_junction() -> Tour {
+  street = Stretch { length: 1000 }
+  stretches = [
+    Stretch { ..street, ends_in_corner: true },
+    Stretch { ..street, ends_in_junction: true },
+    street,
+  ]
+  var tour = Tour.new(stretches, [Guest {}], [Story { passages: [10] }])
+  tour.walk_to(2080)
+  tour.wait_until(30)
+  tour
+}
+
+test "a guest who's ahead is counted while in sight, and waits even at a junction" {
+  var tour = tour_at_junction()
+  expect tour.places() == [2000]
+
+  tour.walk_back_to(900)
+  expect tour.head_count() == [0] and tour.scene().guests[0].following is none
+
+  tour.walk_back_to(899)
+  expect tour.head_count() == []
+
+  tour.keep_on(:wait, 100)
+  expect tour.places() == [2000] and tour.activities() == [:standing]
+  expect tour.scene().guests[0].following is none
+  expect tour.wrong_turns() == [] and tour.stragglers(0) == []
+
+  tour.walk_to(2000)
+  expect tour.scene().guests[0].following == some(:guide)
+
+  tour.keep_on(:walk(130), 2)
+  expect tour.places() == [2050]
+}
+
+test "a guest who's ahead hears a story while within earshot" {
+  for (place, seconds) in [(1288, 10), (1287, 0)] {
+    var tour = tour_at_junction()
+    tour.walk_back_to(place)
+    tour.keep_on(speak(0, 0), 10)
+    expect tour.passages_heard(0) == [[seconds]]
+  }
+}
+
+test "a guide who walks back past a guest on a crossing leaves them in the road" {
+  var tour = road_tour([Guest { pace: 50 }])
+  tour.keep_on(:walk(500), 5)
+  tour.wait_until(25)
+  tour.keep_on(:walk_back(500), 4)
+  for time in 29..100 {
+    expect tour.places() == [1350] and tour.activities() == [:standing]
+    expect tour.in_the_road() == if time % 60 >= 30 { [0] } else { [] }
+    tour.keep_on(:wait, 1)
+  }
+}
+
+test "guests who wait at the mouth of a lane show its light, and keep their turns" {
+  stretches = [
+    Stretch { length: 600 },
+    Stretch { length: 1000, abreast: 1, ground: :crossing(Light { green: 2, red: 20 }) },
+  ]
+
+  var tour = silent_tour(stretches, [Guest { pace: 100 }, Guest { pace: 150 }])
+  tour.keep_on(:walk(600), 2)
+  tour.wait_until(10)
+  tour.keep_on(:walk_back(600), 2)
+  expect tour.scene().guide == 0 and tour.activities() == [:at_red_light, :at_red_light]
+
+  tour.wait_until(23)
+  expect tour.places() == [600, 600] and tour.activities() == [:standing, :standing]
+
+  tour.walk_to(1600)
+  tour.wait_until(200)
+  expect tour.places() == [1440, 1520]
+}
+
+test "a shopper who's ahead of the guide finishes browsing, and then waits" {
+  street = Stretch { length: 9000, windows: [Window { at: 200, wares: "books" }] }
+  var tour = silent_tour([street], [fond_of("books", 5)])
+  tour.keep_on(:walk(500), 1)
+  tour.keep_on(:wait, 2)
+  tour.keep_on(:walk_back(500), 4)
+  expect tour.scene().guide == 0 and tour.activities() == [:browsing(1)]
+
+  tour.keep_on(:wait, 9)
+  expect tour.places() == [200] and tour.activities() == [:standing]
 }

@@ -56,11 +56,12 @@ fn invent_setting(edit rng: Rng) -> Setting {
   }
 }
 
-fn invent_choice(edit rng: Rng) -> Choice {
+fn invent_choice(edit rng: Rng, may_go_back: Bool) -> Choice {
   story = rng.below(2)
-  match rng.below(5) {
+  match rng.below(if may_go_back { 6 } else { 5 }) {
     0 => :wait
     1 => :speak(Speech { story, passage: rng.below(2 - story), voice: 60 + rng.below(30) })
+    5 => :walk_back(50 + rng.below(250))
     else => :walk(50 + rng.below(250))
   }
 }
@@ -89,7 +90,8 @@ fn Setting.ends_in_plain_border(self, index: Size) -> Bool {
 }
 
 // Sight as README.md words it, worked out without the library.
-fn Setting.is_in_sight(self, back: Int, front: Int) -> Bool {
+fn Setting.is_in_sight(self, one: Int, other: Int) -> Bool {
+  (back, front) = (min(one, other), max(one, other))
   for index, stretch in @stretches {
     end = @end_of(index)
     is_between = min(front, end) > max(back, end - stretch.length)
@@ -107,8 +109,9 @@ fn play_at_random(seed: u32, check: fn(Setting, Scene, Tour)) {
   var rng = random.new(seed)
   setting = invent_setting(edit rng)
   var tour = setting.begin()
+  may_go_back = each(false, true)
   for _ in 0..20 {
-    choice = invent_choice(edit rng)
+    choice = invent_choice(edit rng, may_go_back)
     for _ in 0..=rng.below(6) {
       before = tour.scene()
       _ = tour.step(choice)
@@ -206,25 +209,34 @@ test "guests go as far as their leader and the width of the street allow" (seed:
   })
 }
 
-// Lost guests get no exception here: the junction that they left by is never in the guide's sight.
 test "a head count is of those in sight" (seed: u32) {
   play_at_random(seed, (setting, _, tour) => {
     scene = tour.scene()
     var seen = List<Size>()
     for index, guest in scene.guests {
-      if setting.is_in_sight(guest.place, scene.guide) { seen.push(index) }
+      if not is_lost(guest) and setting.is_in_sight(guest.place, scene.guide) { seen.push(index) }
     }
 
     expect tour.head_count() == seen
   })
 }
 
-test "each guest follows the furthest person in sight" (seed: u32) {
+test "each guest follows the guide, or else the furthest person in sight" (seed: u32) {
   play_at_random(seed, (setting, _, tour) => {
     scene = tour.scene()
     for guest in scene.guests {
+      if is_lost(guest) or guest.place > scene.guide {
+        expect guest.following is none
+        continue
+      }
+
+      if setting.is_in_sight(guest.place, scene.guide) {
+        expect guest.following == some(:guide)
+        continue
+      }
+
       ahead = scene.guests.filter(other => not is_lost(other) and other.place > guest.place)
-      places = ahead.map(other => other.place) + [scene.guide]
+      places = ahead.map(other => other.place)
       furthest = places.filter(place => setting.is_in_sight(guest.place, place)).max()
       expect furthest == match guest.following {
         some(:guide) => some(scene.guide)
@@ -321,8 +333,9 @@ test "cutting stretches into pieces changes nothing in a tour but their numbers"
   }
 
   var whole = setting.begin(), detailed = Setting { ..setting, stretches: pieces }.begin()
+  may_go_back = each(false, true)
   for _ in 0..20 {
-    choice = invent_choice(edit rng)
+    choice = invent_choice(edit rng, may_go_back)
     for _ in 0..=rng.below(6) {
       expect detailed.step(choice) == whole.step(choice)
 
