@@ -7,6 +7,12 @@ import ./sight { can_see, horizon }
 // How many centimeters a guest keeps behind the person in front.
 const gap = 80
 
+// How many centimeters down a side street a lost guest goes before they stop.
+const side_street_length = 1000
+
+// Centimeters down a side street, which is 0 for someone on the route.
+pub type OffRoute = Int where 0 <= it <= side_street_length
+
 // An invented guest.
 pub data Guest {
   pace: Pace = 130,
@@ -39,6 +45,7 @@ pub data Walker {
   activity: Activity,
   // The seconds that they've stood in the queue at this place.
   waited: Size = 0,
+  off_route: OffRoute = 0,
 }
 
 pub fn Walker.is_lost(self) -> Bool { @activity is :lost(_) }
@@ -52,6 +59,8 @@ pub type Group {
   pub readonly guide: Place,
 }
   claim @walkers.size == @guests.size
+  // Just those who are lost are in a side street.
+  claim every walker in @walkers { walker.is_lost() == (walker.off_route > 0) }
 
 pub fn Group.new(guests: [Guest]) -> Group {
   Group { guests, walkers: guests.map(_ => Walker { place: 0, activity: :standing }), guide: 0 }
@@ -64,6 +73,7 @@ pub fn Group.move_guests(edit self, route: Route, time: Size) {
   claim @guide == old @guide and identical(@guests, old @guests)
   claim every index, next in @walkers {
     (old self).is_lost_by_rule(route, index, next, time)
+      and (old self).walks_side_street(index, next)
       and (old self).is_fair_step(route, index, next, time)
       and (old self).keeps_file(route, index, next)
       and (old self).keeps_behind_leader(route, index, next)
@@ -251,8 +261,7 @@ spec fn can_follow(route: Route, from: Int, other: Walker) -> Bool {
 }
 
 // A guest gets lost exactly when they're at a junction, aren't ahead of the guide and can see
-// nobody to follow, and then stays as they are. Their wrong turn names that junction and that
-// second.
+// nobody to follow. Their wrong turn names that junction and that second.
 pub spec fn Group.is_lost_by_rule(
   self,
   route: Route,
@@ -261,7 +270,10 @@ pub spec fn Group.is_lost_by_rule(
   time: Size,
 ) -> Bool {
   now = @walkers[index]
-  if now.is_lost() { return next == now }
+  if now.is_lost() {
+    return next.place == now.place and next.activity == now.activity
+  }
+
   next.is_lost()
       == (route.has_junction(now.place)
         and now.place <= @guide
@@ -269,6 +281,13 @@ pub spec fn Group.is_lost_by_rule(
     and if next.activity is :lost(turn) {
       next.place == now.place and route.is_junction(turn.stretch, now.place) and turn.time == time
     }
+}
+
+// A guest who turns wrong walks down the side street from that second on, at their pace for level
+// ground, and stops 10 m down.
+pub spec fn Group.walks_side_street(self, index: Int, next: Walker) -> Bool {
+  now = @walkers[index]
+  next.off_route == if next.is_lost() { min(now.off_route + @guests[index].pace, 1000) } else { 0 }
 }
 
 // A guest only goes forward, at no more than their own pace for the ground, and stops for lights
@@ -385,16 +404,19 @@ fn Group.next_walker(self, route: Route, index: Size, blocker: Place, time: Size
     result.waited == if has_waited { now.waited + 1 } else { 0 }
   }
 
+  claim @walks_side_street(index, result)
   claim @is_lost_by_rule(route, index, result, time) and @is_fair_step(route, index, result, time)
 
   guest = @guests[index]
   walker = @walkers[index]
-  if walker.is_lost() { return walker }
+  if walker.is_lost() { return walker.down_side_street(guest.pace) }
 
   from = walker.place
   leader = @leader(route, from)
   if leader is none and from <= @guide and route.junction_at(from) is some(stretch) {
-    return Walker { place: from, activity: :lost(WrongTurn { stretch, time }) }
+    return Walker { place: from, activity: :lost(WrongTurn { stretch, time }) }.down_side_street(
+      guest.pace
+    )
   }
 
   if walker.activity is :browsing(left) {
@@ -411,6 +433,10 @@ fn Group.next_walker(self, route: Route, index: Size, blocker: Place, time: Size
   if place == from { waited += 1 } else { waited = 0 }
   stop_at_window(route, guest, from, place)
     else Walker { place, activity: activity_of(route, from, place, time), waited }
+}
+
+fn Walker.down_side_street(self, pace: Pace) -> Walker {
+  Walker { ..self, off_route: min(@off_route + pace, side_street_length) }
 }
 
 // Stops a guest at the first tempting window that their step reaches, if there is one.

@@ -3,7 +3,7 @@
 
 must only panic explicitly
 
-import ./group { Activity, Group, Guest, Leader, Walker, WrongTurn }
+import ./group { Activity, Group, Guest, Leader, OffRoute, Walker, WrongTurn }
 import ./route { BadRoute, Decibels, Pace, Place, Route, Stretch, is_walkable }
 import ./sight { can_see, is_in_sight }
 import ./sound { can_hear, is_within_earshot }
@@ -25,7 +25,14 @@ pub data Speech {
 pub type Outcome = walked | held_at_light | at_end | waited | spoke | finished_passage | at_start
 
 // A guest, as the game draws them.
-pub data Figure { place: Place, activity: Activity, following: Leader? }
+pub data Figure {
+  // For a lost guest, this is the junction that they left by.
+  place: Place,
+  // How many centimeters down the side street a lost guest is. It's 0 for everyone else.
+  off_route: OffRoute,
+  activity: Activity,
+  following: Leader?,
+}
 
 // Everything that the game needs to draw the tour.
 pub data Scene {
@@ -117,6 +124,7 @@ export fn Tour.step(edit self, choice: Choice) -> Outcome fails NoSuchPassage us
   claim if succeeds {
     every guest, next in @group.walkers {
       before.group.is_lost_by_rule(@route, guest, next, before.time)
+        and before.group.walks_side_street(guest, next)
     }
   }
 
@@ -387,6 +395,7 @@ export fn Tour.scene(self) -> Scene uses nothing {
 
   guests = @group.walkers.map(walker => Figure {
     place: walker.place,
+    off_route: walker.off_route,
     activity: walker.activity,
     following: if walker.is_lost() { none } else { @group.leader(@route, walker.place) },
   })
@@ -401,6 +410,7 @@ export fn Tour.scene(self) -> Scene uses nothing {
 
 spec fn Tour.is_drawn_as(self, walker: Walker, figure: Figure) -> Bool {
   figure.place == walker.place
+    and figure.off_route == walker.off_route
     and figure.activity == walker.activity
     and if walker.is_lost() {
       figure.following is none

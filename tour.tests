@@ -593,3 +593,38 @@ test "a shopper who's ahead of the guide finishes browsing, and then waits" {
   tour.keep_on(:wait, 9)
   expect tour.places() == [200] and tour.activities() == [:standing]
 }
+
+fn Tour.off_route(self) -> List<Int> { @scene().guests.map(guest => Int(guest.off_route)) }
+
+// The guide has hurried to 2000, around a corner that hides them from the junction at 1000.
+fn hurried_tour(guests: [Guest]) -> Tour {
+  stretches = [
+    Stretch { length: 1000, ends_in_junction: true },
+    Stretch { length: 500, ends_in_corner: true },
+    Stretch { length: 2000 },
+  ]
+
+  var tour = Tour.new(stretches, guests, [Story { passages: [1] }])
+  tour.keep_on(:walk(500), 4)
+  tour
+}
+
+test "a guest who turns wrong walks down the side street at once, and stops 10 m down" {
+  var tour = hurried_tour([Guest { pace: 100 }])
+  for (time, off_route) in [(11, 0), (12, 100), (20, 900), (21, 1000), (30, 1000)] {
+    tour.wait_until(time)
+    expect tour.places() == [1000] and tour.off_route() == [off_route]
+  }
+
+  expect tour.wrong_turns() == [lost_at(0, 0, 11)]
+}
+
+test "a guest in a side street isn't seen or told a story, even from the junction" {
+  var tour = hurried_tour([Guest { pace: 100 }])
+  tour.wait_until(30)
+  tour.keep_on(:walk_back(500), 2)
+  expect tour.scene().guide == 1000 and tour.head_count() == []
+
+  tour.keep_on(:speak(Speech { story: 0, passage: 0, voice: 194 }), 1)
+  expect tour.passages_heard(0) == [[0]] and tour.off_route() == [1000]
+}
