@@ -3,6 +3,7 @@
 
 import ./route { Decibels, Leg, Pace, Place, Route, Seconds, Window }
 import ./sight { can_see, horizon }
+import ./sound { can_hear, is_within_earshot }
 
 // How many centimeters a guest keeps behind the person in front.
 const gap = 80
@@ -68,7 +69,8 @@ pub fn Group.new(guests: [Guest]) -> Group {
 
 pub fn Group.move_guide(edit self, to: Place) { @guide = to }
 
-pub fn Group.move_guests(edit self, route: Route, time: Size) {
+// Moves every guest by one second. If the guide calls in that second, `call` is the voice.
+pub fn Group.move_guests(edit self, route: Route, call: Decibels?, time: Size) {
   proved require @guide <= route.length
   claim @guide == old @guide and identical(@guests, old @guests)
   claim every index, next in @walkers {
@@ -77,7 +79,7 @@ pub fn Group.move_guests(edit self, route: Route, time: Size) {
       and (old self).is_fair_step(route, index, next, time)
       and (old self).keeps_file(route, index, next)
       and (old self).keeps_behind_leader(route, index, next)
-      and (old self).heeds_windows(route, index, next)
+      and (old self).heeds_windows(route, index, next, call)
       and (old self).walks_on(route, index, next, time)
       and (old self).is_true_activity(route, index, next, time)
   }
@@ -87,7 +89,7 @@ pub fn Group.move_guests(edit self, route: Route, time: Size) {
 
   blockers = @blockers(route)
   @walkers =
-    List.filled_by(@walkers.size, index => @next_walker(route, index, blockers[index], time))
+    List.filled_by(@walkers.size, index => @next_walker(route, index, blockers[index], call, time))
 }
 
 // Returns, for each guest, the place of the person whom they have to stay behind. Where three fit
@@ -304,15 +306,35 @@ pub spec fn Group.is_fair_step(self, route: Route, index: Int, next: Walker, tim
     and route.stops_before_lanes(from, next.place)
 }
 
-// A guest stays at a window until their time there is up, and otherwise stops at just those windows
-// that tempt them.
-pub spec fn Group.heeds_windows(self, route: Route, index: Int, next: Walker) -> Bool {
+// The guide calls, and this guest is within earshot.
+pub spec fn Group.is_reached_by(self, route: Route, index: Int, call: Decibels?) -> Bool {
+  call is some(voice)
+    and can_hear(route, @walkers[index].place, @guide, voice, @guests[index].hearing_loss)
+}
+
+fn Group.hears_call(self, route: Route, index: Size, call: Decibels?) -> Bool {
+  proved require index < @walkers.size
+  claim result == @is_reached_by(route, index, call)
+
+  voice = call else return false
+  is_within_earshot(route, @walkers[index].place, @guide, voice, @guests[index].hearing_loss)
+}
+
+// A guest stays at a window until their time there is up or they hear a call, and otherwise stops
+// at just those windows that tempt them.
+pub spec fn Group.heeds_windows(
+  self,
+  route: Route,
+  index: Int,
+  next: Walker,
+  call: Decibels?,
+) -> Bool {
   now = @walkers[index]
   if next.is_lost() { return true }
   if now.activity is :browsing(left) {
     return next.place == now.place and match next.activity {
-      :browsing(still) => still == left - 1
-      :standing => left == 1
+      :browsing(still) => still == left - 1 and not @is_reached_by(route, index, call)
+      :standing => left == 1 or @is_reached_by(route, index, call)
       else => false
     }
   }
@@ -391,10 +413,17 @@ pub spec fn Group.is_true_activity(
   }
 }
 
-fn Group.next_walker(self, route: Route, index: Size, blocker: Place, time: Size) -> Walker {
+fn Group.next_walker(
+  self,
+  route: Route,
+  index: Size,
+  blocker: Place,
+  call: Decibels?,
+  time: Size,
+) -> Walker {
   proved require index < @walkers.size and @guide <= route.length
   claim @keeps_behind_leader(route, index, result)
-  claim @heeds_windows(route, index, result) and @is_true_activity(route, index, result, time)
+  claim @heeds_windows(route, index, result, call) and @is_true_activity(route, index, result, time)
   claim if @is_someone_ahead(index, blocker) { @walks_on(route, index, result, time) }
   claim result.place == @walkers[index].place or result.place + gap <= blocker
   claim if not @walkers[index].is_queueing() { result.place == @walkers[index].place }
@@ -420,7 +449,8 @@ fn Group.next_walker(self, route: Route, index: Size, blocker: Place, time: Size
   }
 
   if walker.activity is :browsing(left) {
-    return Walker { place: from, activity: if left > 1 { :browsing(left - 1) } else { :standing } }
+    stays = left > 1 and not @hears_call(route, index, call)
+    return Walker { place: from, activity: if stays { :browsing(left - 1) } else { :standing } }
   }
 
   // Between junctions there's only one way to go, so a guest who sees nobody carries on. Nobody

@@ -9,8 +9,8 @@ import ./sight { can_see, is_in_sight }
 import ./sound { can_hear, is_within_earshot }
 import ./stories { Heard, Line, NoSuchPassage, Story, Telling }
 
-// What the trainee does for one second.
-pub type Choice = walk(Pace) | wait | speak(Speech) | walk_back(Pace)
+// What the trainee does for one second. A call has the guide's voice, measured as for a speech.
+pub type Choice = walk(Pace) | wait | speak(Speech) | walk_back(Pace) | call(Decibels)
 
 // The next second of a passage, which the guide stands still to tell. Any other choice breaks the
 // passage off, and it then starts again from its beginning.
@@ -22,7 +22,15 @@ pub data Speech {
 }
 
 // What came of a choice.
-pub type Outcome = walked | held_at_light | at_end | waited | spoke | finished_passage | at_start
+pub type Outcome =
+  | walked
+  | held_at_light
+  | at_end
+  | waited
+  | spoke
+  | finished_passage
+  | at_start
+  | called
 
 // A guest, as the game draws them.
 pub data Figure {
@@ -91,6 +99,7 @@ export fn Tour.new(stretches: [Stretch], guests: [Guest], stories: [Story]) -> T
 // Plays one second.
 export fn Tour.step(edit self, choice: Choice) -> Outcome fails NoSuchPassage uses nothing {
   spec before = old self
+  spec called = if choice is :call(voice) { some(voice) } else { none }
 
   // Only a passage that doesn't exist is refused, and that changes nothing.
   claim fails
@@ -156,7 +165,7 @@ export fn Tour.step(edit self, choice: Choice) -> Outcome fails NoSuchPassage us
 
   // Guests stop at the windows that tempt them, and at no others.
   claim if succeeds {
-    every guest, next in @group.walkers { before.group.heeds_windows(@route, guest, next) }
+    every guest, next in @group.walkers { before.group.heeds_windows(@route, guest, next, called) }
   }
 
   // In single file guests go in turn and keep their distance, so nobody overtakes.
@@ -198,11 +207,13 @@ export fn Tour.step(edit self, choice: Choice) -> Outcome fails NoSuchPassage us
   }
 
   // The guests move first, so they notice that the guide has set off a second later.
-  @group.move_guests(@route, @time)
+  call: Decibels? = if choice is :call(voice) { voice } else { none }
+  @group.move_guests(@route, call, @time)
   outcome = match choice {
     :walk(pace) => @walk(pace)
     :walk_back(pace) => @walk_back(pace)
     :wait => Outcome.waited
+    :call(_) => Outcome.called
     :speak(_) => if @telling.unfinished is none { Outcome.finished_passage } else { Outcome.spoke }
   }
 
@@ -223,6 +234,7 @@ spec fn Tour.is_outcome(self, before: Tour, choice: Choice, outcome: Outcome) ->
     :at_start => choice is :walk_back(_) and from == 0
     :at_end => choice is :walk(_) and from == @route.length
     :waited => choice is :wait
+    :called => choice is :call(_)
     :spoke => choice is :speak(_) and @telling.unfinished is not none
     :finished_passage => choice is :speak(_) and @telling.unfinished is none
   }

@@ -443,7 +443,9 @@ test "a guest who's still catching up misses the start of a story" {
 test "a passage that's broken off starts again from its beginning" {
   var tour = square_tour([Guest {}])
   tour.keep_on(speak(1, 0), 2)
-  _ = tour.step(each(Choice.wait, Choice.walk(1), Choice.walk_back(1), speak(0, 0)))
+  _ = tour.step(
+    each(Choice.wait, Choice.walk(1), Choice.walk_back(1), Choice.call(72), speak(0, 0))
+  )
   expect tour.step(speak(1, 0)) == :spoke and tour.step(speak(1, 0)) == :spoke
   expect tour.passages_heard(1) == [[2]]
   expect tour.step(speak(1, 0)) == :finished_passage and tour.passages_heard(1) == [[3]]
@@ -627,4 +629,44 @@ test "a guest in a side street isn't seen or told a story, even from the junctio
 
   tour.keep_on(:speak(Speech { story: 0, passage: 0, voice: 194 }), 1)
   expect tour.passages_heard(0) == [[0]] and tour.off_route() == [1000]
+}
+
+test "a call brings the shoppers who hear it away from their window" {
+  street = Stretch { length: 3000, windows: [Window { at: 200, wares: "books" }] }
+  shopper = Guest { temptations: Map.of_pairs([("books", 90)]) }
+  var tour = silent_tour([street], [shopper, Guest { ..shopper, hearing_loss: 6 }])
+  tour.keep_on(:walk(500), 2)
+  tour.wait_until(10)
+  expect tour.step(:call(73)) == :called and tour.scene().guide == 1000
+  expect tour.places() == [200, 200] and tour.activities() == [:standing, :browsing(82)]
+
+  tour.keep_on(:wait, 1)
+  expect tour.places() == [330, 200]
+}
+
+test "a call doesn't keep a guest from a window, and reaches a shopper who's ahead" {
+  street = Stretch { length: 3000, windows: [Window { at: 200, wares: "books" }] }
+  var tour = silent_tour([street], [fond_of("books", 90)])
+  tour.keep_on(:walk(500), 2)
+  tour.keep_on(:call(100), 1)
+  expect tour.places() == [200] and tour.activities() == [:browsing(90)]
+
+  tour.keep_on(:walk_back(1000), 1)
+  tour.keep_on(:call(60), 1)
+  expect tour.activities() == [:browsing(88)]
+
+  tour.keep_on(:call(61), 1)
+  expect tour.activities() == [:standing]
+}
+
+test "a call saves nobody from turning wrong, even a shopper" {
+  windows = [Window { at: 1000, wares: "books" }]
+  stretches = [Stretch { ..forked_route()[0], windows }, forked_route()[1]]
+  var tour = silent_tour(stretches, [fond_of(each("books", "hats"), 90)])
+  tour.keep_on(:walk(500), 11)
+  tour.keep_on(:call(194), 1)
+  expect tour.wrong_turns() == [lost_at(0, 0, 11)]
+
+  tour.keep_on(:wait, 1)
+  expect tour.off_route() == [200]
 }

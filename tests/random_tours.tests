@@ -56,12 +56,14 @@ fn invent_setting(edit rng: Rng) -> Setting {
   }
 }
 
-fn invent_choice(edit rng: Rng, may_go_back: Bool) -> Choice {
+// A guide who may fetch guests also walks back and calls.
+fn invent_choice(edit rng: Rng, may_fetch: Bool) -> Choice {
   story = rng.below(2)
-  match rng.below(if may_go_back { 6 } else { 5 }) {
+  match rng.below(if may_fetch { 7 } else { 5 }) {
     0 => :wait
     1 => :speak(Speech { story, passage: rng.below(2 - story), voice: 60 + rng.below(30) })
     5 => :walk_back(50 + rng.below(250))
+    6 => :call(60 + rng.below(50))
     else => :walk(50 + rng.below(250))
   }
 }
@@ -109,9 +111,9 @@ fn play_at_random(seed: u32, check: fn(Setting, Scene, Tour)) {
   var rng = random.new(seed)
   setting = invent_setting(edit rng)
   var tour = setting.begin()
-  may_go_back = each(false, true)
+  may_fetch = each(false, true)
   for _ in 0..20 {
-    choice = invent_choice(edit rng, may_go_back)
+    choice = invent_choice(edit rng, may_fetch)
     for _ in 0..=rng.below(6) {
       before = tour.scene()
       _ = tour.step(choice)
@@ -333,9 +335,9 @@ test "cutting stretches into pieces changes nothing in a tour but their numbers"
   }
 
   var whole = setting.begin(), detailed = Setting { ..setting, stretches: pieces }.begin()
-  may_go_back = each(false, true)
+  may_fetch = each(false, true)
   for _ in 0..20 {
-    choice = invent_choice(edit rng, may_go_back)
+    choice = invent_choice(edit rng, may_fetch)
     for _ in 0..=rng.below(6) {
       expect detailed.step(choice) == whole.step(choice)
 
