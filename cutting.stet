@@ -78,9 +78,10 @@ pub proof fn cut_keeps_hearing(
   speaker: Place,
   voice: Decibels,
   loss: Decibels,
+  off_route: Size,
 ) {
   require is_cut(whole, cut, at)
 
-  claim can_hear(cut, listener, speaker, voice, loss)
-    == can_hear(whole, listener, speaker, voice, loss)
+  claim can_hear(cut, listener, speaker, voice, loss, off_route)
+    == can_hear(whole, listener, speaker, voice, loss, off_route)
 }

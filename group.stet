@@ -47,6 +47,8 @@ pub data Walker {
   // The seconds that they've stood in the queue at this place.
   waited: Size = 0,
   off_route: OffRoute = 0,
+  // Whether a lost guest has heard a call, and is walking back up the side street.
+  is_returning: Bool = false,
 }
 
 pub fn Walker.is_lost(self) -> Bool { @activity is :lost(_) }
@@ -62,6 +64,7 @@ pub type Group {
   claim @walkers.size == @guests.size
   // Just those who are lost are in a side street.
   claim every walker in @walkers { walker.is_lost() == (walker.off_route > 0) }
+  claim every walker in @walkers { walker.is_lost() or not walker.is_returning }
 
 pub fn Group.new(guests: [Guest]) -> Group {
   Group { guests, walkers: guests.map(_ => Walker { place: 0, activity: :standing }), guide: 0 }
@@ -75,7 +78,7 @@ pub fn Group.move_guests(edit self, route: Route, call: Decibels?, time: Size) {
   claim @guide == old @guide and identical(@guests, old @guests)
   claim every index, next in @walkers {
     (old self).is_lost_by_rule(route, index, next, time)
-      and (old self).walks_side_street(index, next)
+      and (old self).walks_side_street(route, index, next, call)
       and (old self).is_fair_step(route, index, next, time)
       and (old self).keeps_file(route, index, next)
       and (old self).keeps_behind_leader(route, index, next)
@@ -273,7 +276,7 @@ pub spec fn Group.is_lost_by_rule(
 ) -> Bool {
   now = @walkers[index]
   if now.is_lost() {
-    return next.place == now.place and next.activity == now.activity
+    return next.place == now.place and (next.activity == now.activity or next.activity is :standing)
   }
 
   next.is_lost()
@@ -286,10 +289,23 @@ pub spec fn Group.is_lost_by_rule(
 }
 
 // A guest who turns wrong walks down the side street from that second on, at their pace for level
-// ground, and stops 10 m down.
-pub spec fn Group.walks_side_street(self, index: Int, next: Walker) -> Bool {
+// ground, and stops 10 m down. From the second in which they hear a call, they walk up it again.
+pub spec fn Group.walks_side_street(
+  self,
+  route: Route,
+  index: Int,
+  next: Walker,
+  call: Decibels?,
+) -> Bool {
   now = @walkers[index]
-  next.off_route == if next.is_lost() { min(now.off_route + @guests[index].pace, 1000) } else { 0 }
+  pace = @guests[index].pace
+  if now.is_lost() and (now.is_returning or @is_reached_by(route, index, call)) {
+    next.off_route == max(now.off_route - pace, 0) and next.is_returning == next.is_lost()
+  } else {
+    not next.is_returning
+      and next.off_route
+        == if now.is_lost() or next.is_lost() { min(now.off_route + pace, 1000) } else { 0 }
+  }
 }
 
 // A guest only goes forward, at no more than their own pace for the ground, and stops for lights
@@ -308,8 +324,9 @@ pub spec fn Group.is_fair_step(self, route: Route, index: Int, next: Walker, tim
 
 // The guide calls, and this guest is within earshot.
 pub spec fn Group.is_reached_by(self, route: Route, index: Int, call: Decibels?) -> Bool {
+  walker = @walkers[index]
   call is some(voice)
-    and can_hear(route, @walkers[index].place, @guide, voice, @guests[index].hearing_loss)
+    and can_hear(route, walker.place, @guide, voice, @guests[index].hearing_loss, walker.off_route)
 }
 
 fn Group.hears_call(self, route: Route, index: Size, call: Decibels?) -> Bool {
@@ -317,7 +334,15 @@ fn Group.hears_call(self, route: Route, index: Size, call: Decibels?) -> Bool {
   claim result == @is_reached_by(route, index, call)
 
   voice = call else return false
-  is_within_earshot(route, @walkers[index].place, @guide, voice, @guests[index].hearing_loss)
+  walker = @walkers[index]
+  is_within_earshot(
+    route,
+    walker.place,
+    @guide,
+    voice,
+    @guests[index].hearing_loss,
+    walker.off_route,
+  )
 }
 
 // A guest stays at a window until their time there is up or they hear a call, and otherwise stops
@@ -427,18 +452,26 @@ fn Group.next_walker(
   claim if @is_someone_ahead(index, blocker) { @walks_on(route, index, result, time) }
   claim result.place == @walkers[index].place or result.place + gap <= blocker
   claim if not @walkers[index].is_queueing() { result.place == @walkers[index].place }
-  claim if not @walkers[index].is_lost() {
+  claim if not result.is_lost() {
     now = @walkers[index]
     has_waited = now.is_queueing() and result.is_queueing() and result.place == now.place
     result.waited == if has_waited { now.waited + 1 } else { 0 }
   }
 
-  claim @walks_side_street(index, result)
+  claim @walks_side_street(route, index, result, call)
+    and result.is_lost() == (result.off_route > 0)
   claim @is_lost_by_rule(route, index, result, time) and @is_fair_step(route, index, result, time)
 
   guest = @guests[index]
   walker = @walkers[index]
-  if walker.is_lost() { return walker.down_side_street(guest.pace) }
+  if walker.is_lost() {
+    is_called = walker.is_returning or @hears_call(route, index, call)
+    return if is_called {
+      walker.up_side_street(guest.pace)
+    } else {
+      walker.down_side_street(guest.pace)
+    }
+  }
 
   from = walker.place
   leader = @leader(route, from)
@@ -467,6 +500,12 @@ fn Group.next_walker(
 
 fn Walker.down_side_street(self, pace: Pace) -> Walker {
   Walker { ..self, off_route: min(@off_route + pace, side_street_length) }
+}
+
+// A guest who reaches the junction hasn't waited there yet, so they go behind anyone who has.
+fn Walker.up_side_street(self, pace: Pace) -> Walker {
+  if @off_route <= pace { return Walker { place: @place, activity: :standing } }
+  Walker { ..self, off_route: @off_route - pace, is_returning: true }
 }
 
 // Stops a guest at the first tempting window that their step reaches, if there is one.

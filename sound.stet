@@ -10,17 +10,21 @@ const fading_distances: [Int; 6] = [100, 112, 126, 141, 159, 178]
 fn earshot(margin: Decibels) -> Int { fading_distances[margin % 6] << (margin / 6) }
 
 // The rule of hearing, for a listener who's behind the speaker or ahead. The voice has to get over
-// the listener's hearing loss, and over the noise of every street between them.
+// the listener's hearing loss, and over the noise of every street between them. A listener who's
+// `off_route` centimeters down a side street is that much further away, with the noise of its
+// junction.
 pub spec fn can_hear(
   route: Route,
   listener: Int,
   speaker: Int,
   voice: Decibels,
   loss: Decibels,
+  off_route: Int,
 ) -> Bool {
   (back, front) = (min(listener, speaker), max(listener, speaker))
-  carries(front - back, voice - loss) and every leg in route.legs {
-    not touches(leg, back, front) or carries(front - back, voice - loss - leg.stretch.noise)
+  distance = front - back + off_route
+  carries(distance, voice - loss) and every leg in route.legs {
+    not touches(leg, back, front) or carries(distance, voice - loss - leg.stretch.noise)
   }
 }
 
@@ -37,8 +41,9 @@ pub fn is_within_earshot(
   speaker: Place,
   voice: Decibels,
   loss: Decibels,
+  off_route: Size = 0,
 ) -> Bool {
-  claim result == can_hear(route, listener, speaker, voice, loss)
+  claim result == can_hear(route, listener, speaker, voice, loss, off_route)
 
   (back, front) = (min(listener, speaker), max(listener, speaker))
   margin = voice - loss - loudest_noise(route, back, front)
@@ -48,7 +53,7 @@ pub fn is_within_earshot(
     if 0 <= margin <= louder { earshot(margin) <= earshot(louder) }
   }
 
-  margin >= 0 and front - back <= earshot(margin)
+  margin >= 0 and front - back + off_route <= earshot(margin)
 }
 
 fn loudest_noise(route: Route, back: Place, front: Place) -> Decibels {

@@ -3,11 +3,12 @@
 
 must only panic explicitly
 
-import ./group { Activity, Group, Guest, Leader, OffRoute, Walker, WrongTurn }
+import ./group { Activity, Group, Guest, Leader, OffRoute, Walker }
 import ./route { BadRoute, Decibels, Pace, Place, Route, Stretch, is_walkable }
 import ./sight { can_see, is_in_sight }
 import ./sound { can_hear, is_within_earshot }
 import ./stories { Heard, Line, NoSuchPassage, Story, Telling }
+import ./turns { LostGuest, TurnLog }
 
 // What the trainee does for one second. A call has the guide's voice, measured as for a speech.
 pub type Choice = walk(Pace) | wait | speak(Speech) | walk_back(Pace) | call(Decibels)
@@ -60,13 +61,11 @@ pub data Straggler {
   activity: Activity,
 }
 
-// A guest who has left the route.
-pub data LostGuest { guest: Size, turn: WrongTurn }
-
 // A tour that's under way.
-pub type Tour { route: Route, group: Group, telling: Telling, time: Size = 0 }
+pub type Tour { route: Route, group: Group, telling: Telling, turns: TurnLog, time: Size = 0 }
   claim @group.guide <= @route.length
   claim every walker in @group.walkers { walker.place <= @route.length }
+  claim @turns.is_up_to_date(@group.walkers, @time)
   // A lost guest left by a junction.
   claim every walker in @group.walkers {
     if walker.activity is :lost(turn) { @route.is_junction(turn.stretch, walker.place) }
@@ -80,6 +79,7 @@ export fn Tour.new(stretches: [Stretch], guests: [Guest], stories: [Story]) -> T
     result.time == 0
       and result.telling.heard.is_empty()
       and result.telling.unfinished is none
+      and result.turns.entries.is_empty()
       and result.group.guide == 0
       and every walker in result.group.walkers {
         walker == Walker { place: 0, activity: :standing }
@@ -93,7 +93,12 @@ export fn Tour.new(stretches: [Stretch], guests: [Guest], stories: [Story]) -> T
       and result.telling.stories == stories
   }
 
-  Tour { route: Route.new(stretches), group: Group.new(guests), telling: Telling.new(stories) }
+  Tour {
+    route: Route.new(stretches),
+    group: Group.new(guests),
+    telling: Telling.new(stories),
+    turns: TurnLog.new(),
+  }
 }
 
 // Plays one second.
@@ -133,7 +138,7 @@ export fn Tour.step(edit self, choice: Choice) -> Outcome fails NoSuchPassage us
   claim if succeeds {
     every guest, next in @group.walkers {
       before.group.is_lost_by_rule(@route, guest, next, before.time)
-        and before.group.walks_side_street(guest, next)
+        and before.group.walks_side_street(@route, guest, next, called)
     }
   }
 
@@ -142,6 +147,22 @@ export fn Tour.step(edit self, choice: Choice) -> Outcome fails NoSuchPassage us
       before.group.is_fair_step(@route, guest, next, before.time)
     }
   }
+
+  // A lost guest gets back only by hearing a call and walking to the junction that they left by.
+  claim every guest, now in before.group.walkers {
+    next = @group.walkers[guest]
+    if now.is_lost() {
+      has_heard = now.is_returning or before.group.is_reached_by(@route, guest, called)
+      next.place == now.place
+        and now.off_route - next.off_route <= if has_heard { @group.guests[guest].pace } else { 0 }
+        and (has_heard or not next.is_returning)
+    } else {
+      not next.is_returning
+    }
+  }
+
+  // A wrong turn is listed for good, and gains the second in which the guest got back.
+  claim if succeeds { @turns.follows(before.turns, @group.walkers, before.time) }
 
   // No guest hangs back without a reason, and each is said to be doing what they did.
   claim if succeeds {
@@ -208,7 +229,9 @@ export fn Tour.step(edit self, choice: Choice) -> Outcome fails NoSuchPassage us
 
   // The guests move first, so they notice that the guide has set off a second later.
   call: Decibels? = if choice is :call(voice) { voice } else { none }
+  walkers = @group.walkers
   @group.move_guests(@route, call, @time)
+  @turns.record(walkers, @group.walkers, @time)
   outcome = match choice {
     :walk(pace) => @walk(pace)
     :walk_back(pace) => @walk_back(pace)
@@ -249,7 +272,7 @@ spec fn Tour.would_hear(self, guest: Size, line: Line, choice: Choice) -> Bool {
 spec fn Tour.hears(self, guest: Size, voice: Decibels) -> Bool {
   @group.walkers.get(guest) is some(walker)
     and not walker.is_lost()
-    and can_hear(@route, walker.place, @group.guide, voice, @group.guests[guest].hearing_loss)
+    and can_hear(@route, walker.place, @group.guide, voice, @group.guests[guest].hearing_loss, 0)
 }
 
 fn Tour.audience(self, voice: Decibels) -> List<Size> {
@@ -355,15 +378,17 @@ spec fn Tour.is_stopped_on_red(self, guest: Int) -> Bool {
     and any leg in @route.legs { leg.start < walker.place < leg.end and leg.is_red(@time) }
 }
 
-// Returns every wrong turn so far, earliest first.
+// Returns every wrong turn so far, earliest first. A guest who got back may be there more than
+// once.
 export fn Tour.wrong_turns(self) -> List<LostGuest> uses nothing {
-  // Each entry is a guest's own wrong turn, and each lost guest has one entry.
-  claim every entry in result {
-    @group.walkers.get(entry.guest) is some(walker) and walker.activity == :lost(entry.turn)
-  }
+  claim result == @turns.entries
 
+  // A guest is lost exactly while their latest entry has no time of return.
   claim every guest, walker in @group.walkers {
-    result.count(entry => entry.guest == guest) == if walker.is_lost() { 1 } else { 0 }
+    match result.last_where(entry => entry.guest == guest) {
+      some(latest) if latest.got_back is none => walker.activity == :lost(latest.turn)
+      else => not walker.is_lost()
+    }
   }
 
   // Ties are in the order of the guest list.
@@ -371,16 +396,7 @@ export fn Tour.wrong_turns(self) -> List<LostGuest> uses nothing {
     (result[i].turn.time, result[i].guest) < (result[j].turn.time, result[j].guest)
   }
 
-  var lost = List<LostGuest>()
-  for guest, walker in @group.walkers {
-    invariant every entry in lost { entry.guest < guest }
-    invariant every j in 0..lost.size, i in 0..j { lost[i].guest < lost[j].guest }
-
-    if walker.activity is :lost(turn) { lost.push(LostGuest { guest, turn }) }
-  }
-
-  lost.sort_by(entry => entry.turn.time)
-  lost
+  @turns.entries
 }
 
 // Returns how much of each story each guest has heard so far, as `heard[story][guest]`.

@@ -1,3 +1,4 @@
+import ./group { WrongTurn }
 import ./route { Ground, Light, Window }
 
 fn silent_tour(stretches: [Stretch], guests: [Guest]) -> Tour { Tour.new(stretches, guests, []) }
@@ -160,8 +161,8 @@ fn forked_route() -> List<Stretch> {
   [Stretch { length: 1000, ends_in_junction: true }, Stretch { length: 9000, sight: 1000 }]
 }
 
-fn lost_at(guest: Size, stretch: Size, time: Size) -> LostGuest {
-  LostGuest { guest, turn: WrongTurn { stretch, time } }
+fn lost_at(guest: Size, stretch: Size, time: Size, got_back: Size? = none) -> LostGuest {
+  LostGuest { guest, turn: WrongTurn { stretch, time }, got_back }
 }
 
 test "a guest who sees nobody walks on, and only gets lost at the junction" {
@@ -669,4 +670,74 @@ test "a call saves nobody from turning wrong, even a shopper" {
 
   tour.keep_on(:wait, 1)
   expect tour.off_route() == [200]
+}
+
+test "a lost guest who hears one call walks back to the junction, and is counted there" {
+  var tour = hurried_tour([Guest { pace: 100 }])
+  tour.wait_until(30)
+  tour.keep_on(:walk_back(500), 2)
+  expect tour.step(:call(74)) == :called and tour.off_route() == [1000]
+  expect tour.step(:call(75)) == :called and tour.off_route() == [900]
+
+  tour.wait_until(42)
+  expect tour.off_route() == [100] and tour.head_count() == []
+  expect tour.wrong_turns() == [lost_at(0, 0, 11)]
+
+  tour.wait_until(43)
+  expect tour.places() == [1000] and tour.off_route() == [0] and tour.activities() == [:standing]
+  expect tour.head_count() == [0] and tour.wrong_turns() == [lost_at(0, 0, 11, got_back: 42)]
+}
+
+test "a guest who's called back from afar and sees nobody turns wrong again" {
+  var tour = hurried_tour([Guest { pace: 100 }])
+  tour.wait_until(30)
+  voice = each(80, 81)
+  tour.keep_on(:call(voice), 1)
+  tour.wait_until(41)
+  if voice == 80 {
+    expect tour.off_route() == [1000] and tour.wrong_turns() == [lost_at(0, 0, 11)]
+  } else {
+    expect tour.off_route() == [100]
+    expect tour.wrong_turns() == [lost_at(0, 0, 11, got_back: 39), lost_at(0, 0, 40)]
+  }
+}
+
+test "a guest who's still going down the side street turns at once, however fast they are" {
+  var tour = hurried_tour([Guest { pace: each(1000, 4_000_000_000) }])
+  tour.keep_on(:call(194), 3)
+  expect tour.wrong_turns() == [lost_at(0, 0, 4, got_back: 5), lost_at(0, 0, 6)]
+}
+
+test "a guest who's called back to a junction ahead of the guide waits there" {
+  var tour = hurried_tour([Guest { pace: 300 }])
+  tour.wait_until(30)
+  tour.keep_on(:walk_back(500), 4)
+  tour.keep_on(:call(80), 1)
+  expect tour.scene().guide == 0 and tour.off_route() == [1000]
+
+  tour.keep_on(:call(81), 1)
+  tour.keep_on(:wait, 100)
+  expect tour.places() == [1000] and tour.activities() == [:standing]
+  expect tour.wrong_turns() == [lost_at(0, 0, 5, got_back: 38)]
+}
+
+test "a guest who gets back goes behind those who are waiting, and passes the window there" {
+  windows = [Window { at: 1000, wares: "books" }]
+  stretches = [
+    Stretch { length: 1000, windows, ends_in_junction: true },
+    Stretch { length: 9000, abreast: 1, sight: 1000 },
+  ]
+
+  var tour = silent_tour(stretches, [fond_of("books", 90), Guest { pace: 50 }])
+  tour.keep_on(:walk(500), 12)
+  tour.keep_on(:walk_back(9000), 1)
+  tour.keep_on(:wait, 17)
+  tour.keep_on(:walk(80), 1)
+  tour.keep_on(:call(90), 1)
+  tour.keep_on(:wait, 10)
+  expect tour.places() == [1000, 1000] and tour.activities() == [:standing, :standing]
+  expect tour.wrong_turns() == [lost_at(0, 0, 11, got_back: 40)]
+
+  tour.keep_on(:walk(100), 5)
+  expect tour.places() == [1070, 1200] and tour.activities() == [:walking, :walking]
 }

@@ -4,7 +4,8 @@ import random { Rng }
 import ../route { Ground, Light, Stretch, Window }
 import ../group { Activity, Guest, WrongTurn }
 import ../stories { Story }
-import ../tour { Choice, Figure, LostGuest, Scene, Speech, Tour }
+import ../tour { Choice, Figure, Scene, Speech, Tour }
+import ../turns { LostGuest }
 
 type Setting { stretches: List<Stretch>, guests: List<Guest> }
 
@@ -194,7 +195,7 @@ test "guests go as far as their leader and the width of the street allow" (seed:
   play_at_random(seed, (setting, before, tour) => {
     after = tour.scene()
     for index, guest in after.guests {
-      if is_lost(guest) or before.guests[index].activity is :browsing(_) { continue }
+      if is_lost(guest) or not is_queueing(before.guests[index]) { continue }
       reach = setting.reach(before, joined, index)
       expect if guest.activity is :browsing(_) {
         guest.place <= reach
@@ -261,11 +262,13 @@ test "wrong turns and stragglers agree with the scene" (seed: u32) {
       is_behind = not is_lost(guest) and scene.guide - guest.place > 300
       expect stragglers.count(straggler => straggler.guest == index)
         == if is_behind { 1 } else { 0 }
-      expect turns.count(lost => lost.guest == index) == if is_lost(guest) { 1 } else { 0 }
+      expect turns.count(lost => lost.guest == index and lost.got_back is none)
+        == if is_lost(guest) { 1 } else { 0 }
     }
 
     for lost in turns {
       expect setting.stretches[lost.turn.stretch].ends_in_junction
+      if lost.got_back is not none { continue }
       expect setting.end_of(lost.turn.stretch) == scene.guests[lost.guest].place
       expect is_lost(before.guests[lost.guest]) or lost.turn.time == before.time
     }
