@@ -83,6 +83,14 @@ fn Setting.is_single_file(self, place: Int) -> Bool {
   false
 }
 
+fn Setting.junction_at(self, place: Int) -> Size? {
+  for index, stretch in @stretches {
+    if stretch.ends_in_junction and @end_of(index) == place { return index }
+  }
+
+  none
+}
+
 // Whether a walk goes on past the end of this stretch, as README.md words it.
 fn Setting.ends_in_plain_border(self, index: Size) -> Bool {
   before = @stretches[index]
@@ -103,6 +111,21 @@ fn Setting.is_in_sight(self, one: Int, other: Int) -> Bool {
   }
 
   true
+}
+
+// Earshot as README.md words it, to the nearest centimeter at 0 to 5 dB.
+fn Setting.reaches(self, scene: Scene, index: Size, voice: Int) -> Bool {
+  guest = scene.guests[index]
+  (back, front) = (min(guest.place, scene.guide), max(guest.place, scene.guide))
+  var noise = 0
+  for at, stretch in @stretches {
+    if back <= @end_of(at) <= front + stretch.length { noise = max(noise, stretch.noise) }
+  }
+
+  margin = voice - noise - @guests[index].hearing_loss
+  margin >= 0
+    and front - back + guest.off_route
+      <= [100, 112, 126, 141, 159, 178][margin % 6] * 2.pow(margin / 6)
 }
 
 fn is_lost(guest: Figure) -> Bool { guest.activity is :lost(_) }
@@ -290,6 +313,71 @@ test "those in the road are those whom the scene shows stopped on a red crossing
 
     expect tour.in_the_road() == stopped
   })
+}
+
+// Plays a guide who rushes ahead and then looks for the group, and works out from each scene who
+// turns wrong, who hears a call and who gets back. Returns the wrong turns.
+fn check_side_streets(seed: u32) -> List<LostGuest> {
+  var rng = random.new(seed)
+  setting = invent_setting(edit rng)
+  var tour = setting.begin(), turns = List<LostGuest>(), returning = Set<Size>()
+  for _ in 0..30 {
+    choice = if rng.chance(0.2) { Choice.walk(900) } else { invent_choice(edit rng, true) }
+    for _ in 0..=rng.below(6) {
+      before = tour.scene()
+      _ = tour.step(choice)
+      for index, guest in tour.scene().guests {
+        was = before.guests[index]
+        pace = setting.guests[index].pace
+        hears = choice is :call(voice) and setting.reaches(before, index, voice)
+        if is_lost(was) {
+          if hears { returning.add(index) }
+          step = if returning.has(index) { -pace } else { Int(pace) }
+          expect guest.place == was.place
+            and guest.off_route == (was.off_route + step).clamp(0, 1000)
+          expect guest.activity
+            == if guest.off_route == 0 { Activity.standing } else { was.activity }
+          if guest.off_route == 0 {
+            _ = returning.swap_remove(index)
+            for edit lost in turns {
+              if lost.guest == index and lost.got_back is none { lost.got_back = before.time }
+            }
+          }
+        } else if was.following is none
+            and was.place <= before.guide
+            and setting.junction_at(was.place) is some(stretch) {
+          turn = WrongTurn { stretch, time: before.time }
+          turns.push(LostGuest { guest: index, turn, got_back: none })
+          expect guest.activity == :lost(turn) and guest.off_route == pace
+        } else {
+          expect not is_lost(guest) and guest.off_route == 0
+          if was.activity is :browsing(left) {
+            expect guest.activity
+              == if hears or left == 1 { Activity.standing } else { Activity.browsing(left - 1) }
+          }
+        }
+      }
+
+      expect tour.wrong_turns() == turns
+    }
+  }
+
+  turns
+}
+
+test "guests turn wrong, hear calls and get back as a plain version says" (seed: u32) {
+  _ = check_side_streets(seed)
+}
+
+test "in a thousand towns many guests get back, and many turn wrong again" {
+  var returns = 0, repeats = 0
+  for seed in 0..1000 {
+    turns = check_side_streets(u32(seed))
+    returns += turns.count(lost => lost.got_back is not none)
+    repeats += turns.size - Set.of(turns.map(lost => lost.guest)).size
+  }
+
+  expect returns > 100 and repeats > 100
 }
 
 // Cuts a level stretch or stairs into pieces, and leaves its windows, corner and junction where
