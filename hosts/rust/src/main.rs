@@ -1,6 +1,7 @@
-//! A small training game: two trainees lead the same group through the old town, and each gets a
+//! A small training game: three trainees lead the same group through the old town, and each gets a
 //! debrief.
 
+mod fetching;
 mod old_town;
 mod watched;
 
@@ -13,6 +14,8 @@ type Result<T> = std::result::Result<T, Box<dyn Error>>;
 /// A guest who is more than this many centimeters behind is a straggler.
 const STRAGGLING: usize = 1000;
 const VOICE: i64 = 72;
+const HASTY_PACE: i64 = 160;
+const CAREFUL_PACE: i64 = 110;
 
 #[derive(Clone, Copy, Debug, PartialEq)]
 enum Trainee {
@@ -20,21 +23,27 @@ enum Trainee {
     Hasty,
     /// Waits for stragglers while that helps, and lets the group gather before a story.
     Careful,
+    /// Strides ahead too, but counts heads before a story, and goes back for anyone who's missing.
+    Fetching,
 }
 
 fn walk_to(tour: &mut WatchedTour, place: i64, trainee: Trainee) -> Result<()> {
+    match trainee {
+        Trainee::Hasty | Trainee::Fetching => lead_to(tour, place, HASTY_PACE, None),
+        Trainee::Careful => lead_to(tour, place, CAREFUL_PACE, Some(STRAGGLING)),
+    }
+}
+
+/// Walks on to `place`. If guests are only `allowed` so far behind, it gathers them before each step.
+fn lead_to(tour: &mut WatchedTour, place: i64, pace: i64, allowed: Option<usize>) -> Result<()> {
     loop {
         let left = place - tour.scene()?.guide;
         if left == 0 {
             return Ok(());
         }
-        let pace = match trainee {
-            Trainee::Hasty => 160,
-            Trainee::Careful => {
-                gather(tour, STRAGGLING)?;
-                110
-            }
-        };
+        if let Some(allowed) = allowed {
+            gather(tour, allowed)?;
+        }
         // A trainee who gathered the group again between tries could miss every green.
         while tour.step(&Choice::Walk(left.min(pace)))? == Outcome::HeldAtLight {}
     }
@@ -85,9 +94,13 @@ fn play(trainee: Trainee) -> Result<(WatchedTour, Vec<String>)> {
     let mut log = Vec::new();
     for (story, stop) in stops.iter().enumerate() {
         walk_to(&mut tour, stop.place, trainee)?;
-        if trainee == Trainee::Careful {
-            gather(&mut tour, 0)?;
+        match trainee {
+            Trainee::Hasty => {}
+            Trainee::Careful => gather(&mut tour, 0)?,
+            Trainee::Fetching => fetching::fetch_missing(&mut tour)?,
         }
+
+        debug_assert_eq!(tour.scene()?.guide, stop.place);
 
         let (time, seen) = (clock(tour.scene()?.time), tour.head_count()?.len());
         log.push(format!(
@@ -175,7 +188,9 @@ fn debrief(trainee: Trainee) -> Result<()> {
 fn main() -> Result<()> {
     debrief(Trainee::Hasty)?;
     println!();
-    debrief(Trainee::Careful)
+    debrief(Trainee::Careful)?;
+    println!();
+    debrief(Trainee::Fetching)
 }
 
 #[cfg(test)]
@@ -184,12 +199,12 @@ mod tests {
     use std::{sync::mpsc, thread, time::Duration};
     use stet_tour::{Ground, Guest, Light, Stretch, Window};
 
-    fn begin(route: &[Stretch], guests: &[Guest]) -> WatchedTour {
+    pub fn begin(route: &[Stretch], guests: &[Guest]) -> WatchedTour {
         WatchedTour::new(Tour::new(route, guests, &[]).unwrap())
     }
 
     /// Fails the test if `work` seems to go on forever.
-    fn in_time<T: Send + 'static>(work: impl FnOnce() -> T + Send + 'static) -> T {
+    pub fn in_time<T: Send + 'static>(work: impl FnOnce() -> T + Send + 'static) -> T {
         let (done, result) = mpsc::channel();
         thread::spawn(move || _ = done.send(work()));
         result
@@ -380,6 +395,37 @@ mod tests {
             .map(|lost| (lost.guest, lost.turn.stretch))
             .collect();
         assert_eq!(lost, [(4, 3)]);
+    }
+
+    #[test]
+    fn the_fetching_trainee_begins_each_story_at_its_stop_with_everyone_in_sight() {
+        let (tour, log) = play(Trainee::Fetching).unwrap();
+        let stories = log.iter().filter(|line| line.contains("begins"));
+        let is_full: Vec<_> = stories
+            .map(|line| line.ends_with("8 of 8 in sight"))
+            .collect();
+        assert_eq!(is_full, [true; 3]);
+        assert_eq!(tour.scene().unwrap().guide, 24_000);
+        assert_eq!(tour.head_count().unwrap().len(), 8);
+        assert!(tour
+            .wrong_turns()
+            .unwrap()
+            .iter()
+            .all(|lost| lost.got_back.is_some()));
+    }
+
+    #[test]
+    fn the_hasty_trainee_never_goes_back() {
+        let (_, log) = play(Trainee::Hasty).unwrap();
+        let stories: Vec<_> = log.iter().filter(|line| line.contains("begins")).collect();
+        assert_eq!(
+            stories,
+            [
+                "1:04 begins The Fish Market, with 8 of 8 in sight",
+                "2:49 begins The Needle Makers, with 3 of 8 in sight",
+                "4:16 begins The Siege, with 3 of 8 in sight",
+            ]
+        );
     }
 
     #[test]
