@@ -2,7 +2,7 @@
 
 use crate::watched::WatchedTour;
 use crate::{gather, lead_to, Result, HASTY_PACE, STRAGGLING};
-use stet_tour::{Activity, Choice, Figure, Outcome};
+use stet_tour::{Activity, Choice, Outcome};
 
 /// A call at the top of the guide's voice, in decibels.
 const SHOUT: i64 = 90;
@@ -19,36 +19,37 @@ pub fn fetch_missing(tour: &mut WatchedTour) -> Result<()> {
             break;
         }
 
-        go_back_for(tour, &missing)?;
+        go_back_for(tour, missing)?;
         lead_to(tour, scene.guide, HASTY_PACE, Some(allowed))?;
         gather(tour, 0)?;
     }
     Ok(())
 }
 
-/// Walks back to each of these guests, and calls from the spot where one is lost or browsing.
-fn go_back_for(tour: &mut WatchedTour, missing: &[usize]) -> Result<()> {
+/// Walks back to each of these guests, and calls on reaching one who's lost or browsing.
+fn go_back_for(tour: &mut WatchedTour, mut missing: Vec<usize>) -> Result<()> {
     loop {
         let scene = tour.scene()?;
-        let needs_call = |guest: &Figure| {
-            guest.place == scene.guide
-                && matches!(guest.activity, Activity::Lost(_) | Activity::Browsing(_))
+        let is_reached = |guest: usize| scene.guests[guest].place >= scene.guide;
+        let needs_call = |guest: usize| {
+            matches!(
+                scene.guests[guest].activity,
+                Activity::Lost(_) | Activity::Browsing(_)
+            )
         };
         if missing
             .iter()
-            .any(|&guest| needs_call(&scene.guests[guest]))
+            .any(|&guest| is_reached(guest) && needs_call(guest))
         {
             call_out(tour)?;
         }
 
-        let guests = tour.scene()?.guests;
-        let distances = missing
-            .iter()
-            .map(|&guest| scene.guide - guests[guest].place);
-        let Some(nearest) = distances.filter(|&behind| behind > 0).min() else {
+        missing.retain(|&guest| !is_reached(guest));
+        if missing.is_empty() {
             return Ok(());
-        };
-        while tour.step(&Choice::WalkBack(nearest.min(HASTY_PACE)))? == Outcome::HeldAtLight {}
+        }
+        // A junction ends a second's walk, so this never overshoots a lost guest.
+        while tour.step(&Choice::WalkBack(HASTY_PACE))? == Outcome::HeldAtLight {}
     }
 }
 
