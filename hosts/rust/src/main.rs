@@ -6,7 +6,7 @@ mod old_town;
 mod watched;
 
 use std::error::Error;
-use stet_tour::{Activity, Choice, Figure, Outcome, Speech, Tour};
+use stet_tour::{Activity, Choice, Figure, LostGuest, Outcome, Speech, Tour};
 use watched::WatchedTour;
 
 type Result<T> = std::result::Result<T, Box<dyn Error>>;
@@ -157,6 +157,17 @@ fn road_warnings(tour: &WatchedTour, names: &[&str]) -> Vec<String> {
         .collect()
 }
 
+fn describe_turn(lost: &LostGuest, name: &str, street: &str) -> String {
+    let left = format!(
+        "{name} took a wrong turn after {street}, at {}",
+        clock(lost.turn.time)
+    );
+    match lost.got_back {
+        Some(time) => format!("{left}, and got back at {}", clock(time)),
+        None => left,
+    }
+}
+
 fn debrief(trainee: Trainee) -> Result<()> {
     let (tour, log) = play(trainee)?;
     let streets = old_town::streets();
@@ -167,10 +178,7 @@ fn debrief(trainee: Trainee) -> Result<()> {
     }
     for lost in tour.wrong_turns()? {
         let (name, street) = (names[lost.guest], streets[lost.turn.stretch].name);
-        println!(
-            "{name} took a wrong turn after {street}, at {}",
-            clock(lost.turn.time)
-        );
+        println!("{}", describe_turn(&lost, name, street));
     }
 
     let heading: String = names.iter().map(|name| format!("{name:>6}")).collect();
@@ -455,6 +463,19 @@ mod tests {
                 "Elke was left in the road on red, first at 0:30",
             ]
         );
+    }
+
+    #[test]
+    fn the_debrief_says_when_a_lost_guest_got_back() {
+        let (mut tour, _) = play(Trainee::Hasty).unwrap();
+        let line =
+            |tour: &Tour| describe_turn(&tour.wrong_turns().unwrap()[0], "Elke", "Needle Lane");
+        let left = "Elke took a wrong turn after Needle Lane, at 5:06";
+        assert_eq!(line(&tour), left);
+
+        fetching::fetch_missing(&mut tour).unwrap();
+        assert_eq!(line(&tour), format!("{left}, and got back at 6:18"));
+        assert_eq!(tour.head_count().unwrap().len(), 8);
     }
 
     #[test]
