@@ -50,6 +50,30 @@ pub proof fn cut_keeps_stride(
   }
 }
 
+pub proof fn cut_keeps_stride_back(
+  whole: Route,
+  cut: Route,
+  at: Size,
+  from: Place,
+  pace: Pace,
+  stair_pace: Pace,
+  time: Size,
+) {
+  require is_cut(whole, cut, at), from <= whole.length
+
+  claim cut.stride_back(from, pace, stair_pace, time)
+    == whole.stride_back(from, pace, stair_pace, time)
+
+  cut_keeps_borders(whole, cut, at, whole.stride_back(from, pace, stair_pace, time))
+  cut_keeps_borders(whole, cut, at, cut.stride_back(from, pace, stair_pace, time))
+  if whole.legs.find_last_where(leg => leg.start < from) is some(last) {
+    prove whole.legs[last].holds(from - 1)
+    prove cut.legs[last].holds(from - 1) or cut.legs[last + 1].holds(from - 1)
+  } else {
+    prove from == 0
+  }
+}
+
 proof fn cut_keeps_borders(whole: Route, cut: Route, at: Size, place: Int) {
   require is_cut(whole, cut, at)
 

@@ -233,8 +233,8 @@ export fn Tour.step(edit self, choice: Choice) -> Outcome fails NoSuchPassage us
   @group.move_guests(@route, call, @time)
   @turns.record(walkers, @group.walkers, @time)
   outcome = match choice {
-    :walk(pace) => @walk(pace)
-    :walk_back(pace) => @walk_back(pace)
+    :walk(pace) => walk(edit @group, @route, pace, @time)
+    :walk_back(pace) => walk_back(edit @group, @route, pace, @time)
     :wait => Outcome.waited
     :call(_) => Outcome.called
     :speak(_) => if @telling.unfinished is none { Outcome.finished_passage } else { Outcome.spoke }
@@ -289,17 +289,19 @@ fn Tour.audience(self, voice: Decibels) -> List<Size> {
   audience
 }
 
-fn Tour.walk(edit self, pace: Pace) -> Outcome {
-  from = @group.guide
-  to = @route.stride(from, pace, pace.ceil_div(2), @time)
-  @group.move_guide(to)
-  if to > from { :walked } else if from == @route.length { :at_end } else { :held_at_light }
+fn walk(edit group: Group, route: Route, pace: Pace, time: Size) -> Outcome {
+  from = group.guide
+  to = route.stride(from, pace, pace.ceil_div(2), time)
+  group.move_guide(to)
+  if to > from { :walked } else if from == route.length { :at_end } else { :held_at_light }
 }
 
-fn Tour.walk_back(edit self, pace: Pace) -> Outcome {
-  from = @group.guide
-  to = @route.stride_back(from, pace, pace.ceil_div(2), @time)
-  @group.move_guide(to)
+fn walk_back(edit group: Group, route: Route, pace: Pace, time: Size) -> Outcome {
+  proved require group.guide <= route.length
+
+  from = group.guide
+  to = route.stride_back(from, pace, pace.ceil_div(2), time)
+  group.move_guide(to)
   if to < from { :walked } else if from == 0 { :at_start } else { :held_at_light }
 }
 

@@ -60,7 +60,8 @@ pub spec fn TurnLog.follows(self, before: TurnLog, walkers: [Walker], time: Size
 
 // Notes who turned wrong and who got back in the second that led from `before` to `after`.
 pub fn TurnLog.record(edit self, before: [Walker], after: [Walker], time: Size) {
-  proved require before.size == after.size and @is_up_to_date(before, time)
+  require before.size == after.size
+  proved require @is_up_to_date(before, time)
   proved require every guest, next in after {
     if next.activity is :lost(turn) {
       if before[guest].is_lost() {
@@ -73,7 +74,13 @@ pub fn TurnLog.record(edit self, before: [Walker], after: [Walker], time: Size) 
 
   claim @is_up_to_date(after, time + 1) and @follows(old self, after, time)
 
+  spec earlier = @entries
   for guest, next in after {
+    invariant @entries.size == earlier.size and every index, was in earlier {
+      is_back = was.got_back is none and was.guest < guest and not after[was.guest].is_lost()
+      @entries[index] == if is_back { LostGuest { ..was, got_back: time } } else { was }
+    }
+
     if before[guest].is_lost() and not next.is_lost() {
       latest = @entries.find_last_where(entry => entry.guest == guest)
         else panic("every lost guest has an entry")
@@ -81,7 +88,30 @@ pub fn TurnLog.record(edit self, before: [Walker], after: [Walker], time: Size) 
     }
   }
 
+  spec updated = @entries
   for guest, next in after {
+    invariant @entries.size >= updated.size and every index, entry in @entries {
+      if index < updated.size {
+        entry == updated[index]
+      } else {
+        entry.guest < guest
+          and entry.turn.time == time
+          and entry.got_back is none
+          and after[entry.guest].activity == :lost(entry.turn)
+          and not before[entry.guest].is_lost()
+      }
+    }
+
+    invariant every j in updated.size..@entries.size, i in updated.size..j {
+      @entries[i].guest < @entries[j].guest
+    }
+
+    invariant every done in 0..guest {
+      if after[done].is_lost() {
+        any entry in @entries { entry.guest == done and entry.got_back is none }
+      }
+    }
+
     if next.activity is :lost(turn) and not before[guest].is_lost() {
       @entries.push(LostGuest { guest, turn, got_back: none })
     }
