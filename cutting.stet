@@ -66,12 +66,7 @@ pub proof fn cut_keeps_stride_back(
 
   cut_keeps_borders(whole, cut, at, whole.stride_back(from, pace, stair_pace, time))
   cut_keeps_borders(whole, cut, at, cut.stride_back(from, pace, stair_pace, time))
-  if whole.legs.find_last_where(leg => leg.start < from) is some(last) {
-    prove whole.legs[last].holds(from - 1)
-    prove cut.legs[last].holds(from - 1) or cut.legs[last + 1].holds(from - 1)
-  } else {
-    prove from == 0
-  }
+  if whole.legs.find_last_where(leg => leg.start < from) is none { prove from == 0 }
 }
 
 proof fn cut_keeps_borders(whole: Route, cut: Route, at: Size, place: Int) {

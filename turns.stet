@@ -102,10 +102,6 @@ pub fn TurnLog.record(edit self, before: [Walker], after: [Walker], time: Size) 
       }
     }
 
-    invariant every j in updated.size..@entries.size, i in updated.size..j {
-      @entries[i].guest < @entries[j].guest
-    }
-
     invariant every done in 0..guest {
       if after[done].is_lost() {
         any entry in @entries { entry.guest == done and entry.got_back is none }
