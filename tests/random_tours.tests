@@ -315,6 +315,22 @@ test "those in the road are those whom the scene shows stopped on a red crossing
   })
 }
 
+test "a call is just a wait to everyone who isn't lost or browsing" (seed: u32) {
+  play_at_random(seed, (_, _, tour) => {
+    var called = copy tour, waited = copy tour
+    _ = called.step(:call(194))
+    _ = waited.step(:wait)
+    (after_call, after_wait) = (called.scene().guests, waited.scene().guests)
+    for index, guest in tour.scene().guests {
+      if not is_queueing(guest) { continue }
+
+      // They may go on to follow someone who was called back.
+      expect Figure { ..after_call[index], following: none }
+        == Figure { ..after_wait[index], following: none }
+    }
+  })
+}
+
 // Plays a guide who rushes ahead and then looks for the group, and works out from each scene who
 // turns wrong, who hears a call and who gets back. Returns the wrong turns.
 fn check_side_streets(seed: u32) -> List<LostGuest> {

@@ -159,3 +159,29 @@ fn two_hundred_guests_tour_five_hundred_streets_for_three_hours() {
         .flatten()
         .all(|heard| heard.seconds == 180));
 }
+
+#[test]
+fn two_hundred_guests_are_called_back_and_turn_wrong_for_three_hours() {
+    let fork = Stretch {
+        abreast: 200,
+        ends_in_junction: true,
+        ..street(1000)
+    };
+    let guests = vec![Guest::with_defaults(); 200];
+    let mut tour = Tour::new(&vec![fork; 500], &guests, &[]).unwrap();
+    for _ in 0..20 {
+        tour.step(&Choice::Walk(1000)).unwrap();
+    }
+    for _ in 0..10_800 {
+        assert_eq!(tour.step(&Choice::Call(194)).unwrap(), Outcome::Called);
+    }
+    while tour.step(&Choice::WalkBack(4_000_000_000)).unwrap() != Outcome::AtStart {}
+
+    // From the first call on, each guest gets back in one second and turns wrong in the next.
+    let turns = tour.wrong_turns().unwrap();
+    assert!(turns.len() > 200 * 5300);
+    assert_eq!(
+        turns.iter().filter(|lost| lost.got_back.is_none()).count(),
+        200
+    );
+}
