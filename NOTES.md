@@ -1,7 +1,9 @@
 # Notes
 
 ## Open questions
-None.
+The ticket "Call guests out of the road" sends everyone who hears the call to the far curb. It doesn't name rule 6, so where the two clash, rule 6 is kept. Should either of these give way?
+- **May a guest who's called out of the road walk past the guide?** For now, no. If the guide is in the road too, those behind come level with the guide, and stay in the road until the guide moves.
+- **May they overtake on a single-file crossing?** For now, no. They come level with a slower guest, or one who didn't hear, and so may stay in the road with them.
 
 ## Rules that must always hold
 1. A guest hears a passage only while within earshot, given the street noise, whether they're behind the guide or ahead.
@@ -17,25 +19,28 @@ None.
 11. A lost guest gets back only by hearing a call and walking to the junction that they left by.
 12. Every wrong turn is listed once and for good, and a guest is lost exactly while their latest has no time of return.
 13. A tour with no walking back and no call goes as it did before there were those choices.
+14. Only a guest who hears a call between the curbs sets off out of the road, and it takes them no further than that crossing's far curb.
+15. A tour in which nobody hears a call between the curbs goes as it did before a call had that effect.
 
 ## Other rules
-- Everyone begins together at the start of the route. Of guests who are level in a queue, the one who has waited there longest goes first, and of those who came in the same second, the one who's first in the list.
-- Guests act on where everyone was when the second began, so a queue sets off one person at a time.
+- Everyone begins together at the start of the route. Of guests who are level in a queue, the one who has waited there longest goes first, and of those who came in the same second, the one who's first in the list. But guests who are called out of the road in single file keep the order that they had.
+- Guests act on where everyone was when the second began, so a queue sets off one person at a time. Those who are called out of the road set off together, even in single file.
 - The guide takes stairs at half the chosen pace, rounded up, and is never held up by guests, even when walking back in single file.
-- A guest who's further along than the guide as a second begins waits for that second. They keep their turn in the queue, aren't a straggler, and are `standing` or `at_red_light` like anyone who doesn't move, so they can be left in the road. A shopper finishes browsing. One who's exactly level with the guide follows the guide.
+- A guest who's further along than the guide as a second begins waits for that second, unless they've been called out of the road. One who waits keeps their turn in the queue, isn't a straggler, and is `standing` or `at_red_light` like anyone who doesn't move, so they can be left in the road. A shopper finishes browsing. One who's exactly level with the guide follows the guide.
 - A guide who's between the curbs may walk either way on red.
 - A lost guest is nobody to follow. Somebody to follow is the guide, or a guest who is further along the route and isn't lost.
 - A guest who sees nobody to follow at a junction always turns wrong, unless they're ahead of the guide, so luck never hides a trainee's mistake. That goes for one who has just got back too.
 - A lost guest walks down the side street, and back up it, wherever the guide is. A guest who's called back to a junction ahead of the guide waits there.
-- A call only affects those who are browsing or lost as its second begins. It doesn't keep a guest from stopping at a window in that second, or from turning wrong, and one who turns wrong in that second needs another call.
+- A call only affects those who are browsing, lost or strictly between the curbs as its second begins. It doesn't keep a guest elsewhere from stopping at a window in that second, or anyone from turning wrong, and one who turns wrong in that second needs another call.
+- A guest who's called out of the road and is held up by the guide, or by someone in single file, is `standing`. They go on to the curb as soon as they can, with no second call.
 - A guest who gets back is `standing` at the end of that second, even at a red light. They join the queue behind anyone who's waiting in that place, and a window there doesn't stop them again.
 - A guest waits behind a shopper who's the only person in sight, even in a wide street. So one shopper can get everyone behind them lost.
 - Even a patient guide can lose guests where a junction's view is shorter than the group. With a `sight` of 80 cm or less beyond one, no guide gets anyone through.
-- Guests step onto a green crossing even if there's no room on the far side, so a guide who stops just past one leaves them in the road.
+- Guests step onto a green crossing even if there's no room on the far side, so a guide who stops just past one leaves them in the road until they're called out of it.
 - A guest is in the road while standing or browsing strictly between the curbs of a crossing that the scene shows as red. One who's still walking across, or is exactly at either curb, isn't.
 - The sample's debrief names each guest who was ever in the road, in list order, with the first such time. It gives each wrong turn, and the second in which the guest got back, if they did.
 - A guest at a curb is `at_red_light` whenever it's red, even if they've no room to go on. So a group that has closed up may never all be `standing` at once.
-- A guest stops at every window of wares that tempt them, even with nobody in sight. Of several windows in one place, only the most tempting counts.
+- A guest stops at every window of wares that tempt them, even with nobody in sight, unless they're being called out of the road. Of several windows in one place, only the most tempting counts.
 - A guest at a window steps out of the queue, but can still be followed, and still listens. They rejoin it behind anyone who's waiting in that place.
 - Corners block sight but not sound. Someone at the border of two stretches hears the noise of both.
 - A voice that's quieter than the noise plus a guest's hearing loss doesn't reach that guest at any distance.
