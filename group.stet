@@ -49,6 +49,8 @@ pub data Walker {
   off_route: OffRoute = 0,
   // Whether a lost guest has heard a call, and is walking back up the side street.
   is_returning: Bool = false,
+  // Whether they've heard a call on a crossing, and have yet to reach its far curb.
+  is_leaving_road: Bool = false,
 }
 
 pub fn Walker.is_lost(self) -> Bool { @activity is :lost(_) }
@@ -91,8 +93,41 @@ pub fn Group.move_guests(edit self, route: Route, call: Decibels?, time: Size) {
   claim (old self).keeps_turns(route, self)
 
   blockers = @blockers(route)
-  @walkers =
-    List.filled_by(@walkers.size, index => @next_walker(route, index, blockers[index], call, time))
+  @walkers = List.filled_by(@walkers.size, index => match @curb_to_reach(route, index, call) {
+    some(curb) => @toward_curb(index, curb, curb)
+    none => @next_walker(route, index, blockers[index], call, time)
+  })
+}
+
+// Returns the far curb that this guest makes for, if they've been called out of the road.
+fn Group.curb_to_reach(self, route: Route, index: Size, call: Decibels?) -> Place? {
+  proved require index < @walkers.size
+
+  walker = @walkers[index]
+  if walker.is_lost() or not (walker.is_leaving_road or @hears_call(route, index, call)) {
+    return none
+  }
+
+  if route.leg_ahead(walker.place) is some(leg) and leg.stretch.abreast == 1 { return none }
+  route.far_curb(walker.place)
+}
+
+// Takes a guest a second's walk toward the curb, and no further than `limit`. They keep no distance
+// from anyone, but still don't walk past the guide.
+fn Group.toward_curb(self, index: Size, curb: Place, limit: Place) -> Walker {
+  proved require index < @walkers.size
+
+  walker = @walkers[index]
+  from = walker.place
+  reach = min(from + @guests[index].pace, limit)
+  place = if from <= @guide { min(reach, @guide) } else { reach }
+  if place > from {
+    return Walker { place, activity: :walking, is_leaving_road: place < curb }
+  }
+
+  var waited = walker.waited
+  if walker.activity is not :browsing(_) { waited += 1 }
+  Walker { place, activity: :standing, waited, is_leaving_road: true }
 }
 
 // Returns, for each guest, the place of the person whom they have to stay behind. Where three fit

@@ -153,6 +153,12 @@ pub fn Route.is_in_road_on_red(self, place: Place, time: Size) -> Bool {
   @leg_ahead(place) is some(leg) and leg.start < place and leg.is_red(time)
 }
 
+// Returns the far curb of the crossing whose curbs `place` is strictly between, if there is one.
+pub fn Route.far_curb(self, place: Place) -> Place? {
+  leg = try @leg_ahead(place)
+  if leg.start < place and leg.stretch.ground is :crossing(_) { leg.end } else { none }
+}
+
 // Returns where one second's walk leads. It goes on over plain borders, and ends at any other, so
 // that nobody can stride past a light or a junction, or onto ground of another kind or width.
 pub fn Route.stride(self, from: Place, pace: Pace, stair_pace: Pace, time: Size) -> Place {

@@ -741,3 +741,140 @@ test "a guest who gets back goes behind those who are waiting, and passes the wi
   tour.keep_on(:walk(100), 5)
   expect tour.places() == [1070, 1200] and tour.activities() == [:walking, :walking]
 }
+
+// A guide who has stopped a meter past the road, with seven of ten guests in it at time 30.
+fn crowded_road(last_guest: Guest) -> Tour {
+  var tour = road_tour(List.filled(9, Guest {}) + [last_guest])
+  tour.keep_on(:walk(500), 4)
+  tour.keep_on(:walk(100), 1)
+  tour.wait_until(30)
+  expect tour.places() == [2020, 2020, 2020, 1940, 1940, 1940, 1860, 1860, 1860, 1780]
+  expect tour.in_the_road() == [3, 4, 5, 6, 7, 8, 9]
+  tour
+}
+
+// What the ten are doing, when three stand past the curb and the other seven do `activity`.
+fn three_stand_and_seven(activity: Activity) -> List<Activity> {
+  List.filled(3, Activity.standing) + List.filled(7, activity)
+}
+
+test "one call brings everyone who hears it out of the road, to bunch up at the far curb" {
+  for (hearing_loss, voice) in [(0, 80), (6, 72)] {
+    var tour = crowded_road(Guest { hearing_loss })
+    expect tour.step(:call(voice)) == :called
+    expect tour.places() == [2020, 2020, 2020, 2000, 2000, 2000, 1990, 1990, 1990, 1910]
+    expect tour.activities() == three_stand_and_seven(:walking)
+
+    at_curb = List.filled(3, 2020) + List.filled(7, 2000)
+    tour.wait_until(32)
+    expect tour.places() == at_curb
+
+    tour.wait_until(100)
+    expect tour.places() == at_curb and tour.activities() == three_stand_and_seven(:standing)
+    expect tour.in_the_road() == []
+  }
+}
+
+test "a guest who doesn't hear the call is left in the road" {
+  var tour = crowded_road(Guest { hearing_loss: 6 })
+  tour.keep_on(:call(71), 1)
+  expect tour.places() == [2020, 2020, 2020, 2000, 2000, 2000, 1990, 1990, 1990, 1780]
+  expect tour.activities()[..9] == three_stand_and_seven(:walking)[..9]
+  expect tour.activities()[9] == :standing
+
+  tour.wait_until(32)
+  expect tour.places()[..9] == List.filled(3, 2020) + List.filled(6, 2000)
+
+  tour.wait_until(40)
+  expect tour.places() == List.filled(3, 2020) + List.filled(6, 2000) + [1920]
+  expect tour.activities() == three_stand_and_seven(:standing) and tour.in_the_road() == [9]
+}
+
+// Waits until each time, and expects the only guest to be in that place and doing that.
+fn Tour.expect_guest(edit self, moments: [(Int, Int, Activity)]) {
+  for (time, place, activity) in moments {
+    @wait_until(time)
+    expect @scene().time == time and @places() == [place] and @activities() == [activity]
+  }
+}
+
+test "a guest who's ahead of the guide is called on to the far curb, and waits there" {
+  var tour = road_tour([Guest { pace: 50 }])
+  tour.keep_on(:walk(500), 5)
+  tour.wait_until(25)
+  tour.keep_on(:walk_back(500), 4)
+  tour.wait_until(30)
+  expect tour.scene().guide == 500 and tour.places() == [1350] and tour.in_the_road() == [0]
+
+  tour.keep_on(:call(80), 1)
+  expect tour.scene().guests[0].following is none
+  tour.expect_guest([
+    (31, 1400, :walking),
+    (42, 1950, :walking),
+    (43, 2000, :walking),
+    (100, 2000, :standing),
+  ])
+}
+
+test "no window stops a guest who's called out of the road, on the way or at the curb" {
+  windows = [200, 600, 1000].map(at => Window { at, wares: "books" })
+  var tour = road_tour([Guest { ..fond_of("books", 90), pace: 130 }], windows)
+  tour.keep_on(:walk(500), 6)
+  tour.wait_until(20)
+  expect tour.places() == [1200] and tour.activities()[0] is :browsing(_)
+
+  tour.keep_on(:call(90), 1)
+  tour.expect_guest([
+    (21, 1330, :walking),
+    (24, 1720, :walking),
+    (27, 2000, :walking),
+    (28, 2130, :walking),
+  ])
+}
+
+test "a call takes a guest over one crossing, and not onto the next" {
+  (street, light) = (Stretch { length: 1000 }, Light { green: 30, red: 30 })
+  first = Stretch { length: 400, ground: :crossing(light) }
+  second = Stretch { length: 400, ground: :crossing(Light { ..light, offset: 30 }) }
+  var tour = silent_tour([street, first, second, street], [Guest {}])
+  tour.keep_on(:walk(500), 3)
+  tour.wait_until(15)
+  tour.keep_on(:walk_back(500), 1)
+  expect tour.scene().guide == 1000
+  tour.expect_guest([(16, 1320, :standing)])
+
+  tour.keep_on(:call(80), 1)
+  tour.expect_guest([(17, 1400, :walking), (18, 1400, :at_red_light), (40, 1400, :standing)])
+}
+
+test "a call doesn't bring a guest at the near curb over on red" {
+  street = Stretch { length: 1000 }
+  road = Stretch { ..street, ground: :crossing(Light { green: 5, red: 55 }) }
+  var tour = silent_tour([street, road, street], [Guest {}])
+  tour.keep_on(:walk(500), 5)
+  tour.expect_guest([(20, 1000, :at_red_light)])
+
+  tour.keep_on(:call(90), 1)
+  tour.expect_guest([(21, 1000, :at_red_light), (60, 1000, :at_red_light), (61, 1130, :walking)])
+}
+
+test "a shopper at the far curb only stops browsing for a call" {
+  var tour = road_tour([fond_of("books", 90)], [Window { at: 1000, wares: "books" }])
+  tour.keep_on(:walk(500), 6)
+  tour.wait_until(30)
+  tour.keep_on(:call(90), 1)
+  tour.expect_guest([(31, 2000, :standing), (32, 2100, :walking)])
+}
+
+test "a guest who's called out of the road doesn't pass the guide, and goes on once they can" {
+  var tour = road_tour([Guest {}])
+  tour.keep_on(:walk(500), 3)
+  tour.expect_guest([(30, 1420, :standing)])
+
+  tour.keep_on(:call(80), 1)
+  tour.expect_guest([(31, 1500, :walking), (40, 1500, :standing)])
+  expect tour.in_the_road() == [0]
+
+  tour.keep_on(each(Choice.walk(500), Choice.walk_back(500)), 1)
+  tour.expect_guest([(41, 1500, :standing), (42, 1630, :walking), (100, 2000, :standing)])
+}

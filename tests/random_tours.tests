@@ -130,20 +130,62 @@ fn Setting.reaches(self, scene: Scene, index: Size, voice: Int) -> Bool {
 
 fn is_lost(guest: Figure) -> Bool { guest.activity is :lost(_) }
 
-// Plays a careless guide, and calls `check` after each second with the scene from before it.
-fn play_at_random(seed: u32, check: fn(Setting, Scene, Tour)) {
+// Returns the far curb of the crossing that this place is strictly inside, if there is one.
+fn Setting.far_curb(self, place: Int) -> Int? {
+  for index, stretch in @stretches {
+    end = @end_of(index)
+    if stretch.abreast == 1 { continue }
+    if stretch.ground is :crossing(_) and end - stretch.length < place < end { return end }
+  }
+
+  none
+}
+
+// Returns the curb that each guest who's called out of the road makes for in the coming second.
+// `earlier` is the same for the second before.
+fn Setting.curbs(self, scene: Scene, choice: Choice, earlier: Map<Size, Int>) -> Map<Size, Int> {
+  var curbs = copy earlier
+  curbs.retain((index, curb) => scene.guests[index].place < curb)
+  for index, guest in scene.guests {
+    if choice is :call(voice)
+        and @reaches(scene, index, voice)
+        and @far_curb(guest.place) is some(curb) {
+      curbs[index] = curb
+    }
+  }
+
+  curbs
+}
+
+// Plays a careless guide, and calls `check` after each second with the scene from before it, and
+// the curbs that guests were making for.
+fn play_with_curbs(seed: u32, may_fetch: Bool, check: fn(Setting, Scene, Tour, Map<Size, Int>)) {
   var rng = random.new(seed)
   setting = invent_setting(edit rng)
-  var tour = setting.begin()
-  may_fetch = each(false, true)
+  var tour = setting.begin(), curbs = Map<Size, Int>()
   for _ in 0..20 {
     choice = invent_choice(edit rng, may_fetch)
     for _ in 0..=rng.below(6) {
       before = tour.scene()
+      curbs = setting.curbs(before, choice, curbs)
       _ = tour.step(choice)
-      check(setting, before, tour)
+      check(setting, before, tour, curbs)
     }
   }
+}
+
+fn play_at_random(seed: u32, check: fn(Setting, Scene, Tour)) {
+  play_with_curbs(seed, each(false, true), (setting, before, tour, _) => {
+    check(setting, before, tour)
+  })
+}
+
+test "nobody walks past where the guide was as the second began" (seed: u32) {
+  play_at_random(seed, (_, before, tour) => {
+    for index, guest in tour.scene().guests {
+      expect not (before.guests[index].place <= before.guide < guest.place)
+    }
+  })
 }
 
 test "in single file nobody passes a guest who hasn't stepped aside" (seed: u32) {
@@ -213,11 +255,26 @@ fn Setting.reach(self, scene: Scene, joined: Map<Size, Size>, index: Size) -> In
   max(from, to)
 }
 
-test "guests go as far as their leader and the width of the street allow" (seed: u32) {
+// Returns how far a guest who's called out of the road gets, a centimeter at a time.
+fn Setting.reach_toward(self, curb: Int, scene: Scene, index: Size) -> Int {
+  from = scene.guests[index].place
+  var to: Int = from
+  while to < curb and to - from < @guests[index].pace and to != scene.guide { to += 1 }
+  to
+}
+
+test "guests go as far as their leader and the width of the street allow, or a call" (seed: u32) {
   var joined = Map<Size, Size>()
-  play_at_random(seed, (setting, before, tour) => {
+  play_with_curbs(seed, each(false, true), (setting, before, tour, curbs) => {
     after = tour.scene()
     for index, guest in after.guests {
+      if curbs.get(index) is some(curb) {
+        has_moved = guest.place > before.guests[index].place
+        expect guest.place == setting.reach_toward(curb, before, index)
+        expect guest.activity == if has_moved { Activity.walking } else { Activity.standing }
+        continue
+      }
+
       if is_lost(guest) or not is_queueing(before.guests[index]) { continue }
       reach = setting.reach(before, joined, index)
       expect if guest.activity is :browsing(_) {
@@ -315,14 +372,14 @@ test "those in the road are those whom the scene shows stopped on a red crossing
   })
 }
 
-test "a call is just a wait to everyone who isn't lost or browsing" (seed: u32) {
-  play_at_random(seed, (_, _, tour) => {
+test "a call is just a wait to everyone who isn't lost, browsing or on a crossing" (seed: u32) {
+  play_at_random(seed, (setting, _, tour) => {
     var called = copy tour, waited = copy tour
     _ = called.step(:call(194))
     _ = waited.step(:wait)
     (after_call, after_wait) = (called.scene().guests, waited.scene().guests)
     for index, guest in tour.scene().guests {
-      if not is_queueing(guest) { continue }
+      if not is_queueing(guest) or setting.far_curb(guest.place) is not none { continue }
 
       // They may go on to follow someone who was called back.
       expect Figure { ..after_call[index], following: none }
@@ -367,7 +424,8 @@ fn check_side_streets(seed: u32) -> List<LostGuest> {
           expect guest.activity == :lost(turn) and guest.off_route == pace
         } else {
           expect not is_lost(guest) and guest.off_route == 0
-          if was.activity is :browsing(left) {
+          is_called_over = hears and setting.far_curb(was.place) is not none
+          if was.activity is :browsing(left) and not is_called_over {
             expect guest.activity
               == if hears or left == 1 { Activity.standing } else { Activity.browsing(left - 1) }
           }
