@@ -46,6 +46,9 @@ pub data Walker {
   activity: Activity,
   // The seconds that they've stood in the queue at this place.
   waited: Size = 0,
+  // How many went before them, if they came to this place when called out of the road in single
+  // file. Such guests may arrive together, and this keeps them in order.
+  file_rank: Size = 0,
   off_route: OffRoute = 0,
   // Whether a lost guest has heard a call, and is walking back up the side street.
   is_returning: Bool = false,
@@ -54,6 +57,9 @@ pub data Walker {
 }
 
 pub fn Walker.is_lost(self) -> Bool { @activity is :lost(_) }
+
+// The lowest of these goes first in the queue.
+fn Walker.turn(self) -> (Int, Int, Int) { (-@place, -@waited, @file_rank) }
 
 // Whom a guest follows. Guests are named by their positions in the list that the tour began with.
 pub type Leader = guide | guest(Size)
@@ -93,9 +99,19 @@ pub fn Group.move_guests(edit self, route: Route, call: Decibels?, time: Size) {
   claim (old self).keeps_turns(route, self)
 
   blockers = @blockers(route)
-  @walkers = List.filled_by(@walkers.size, index => match @curb_to_reach(route, index, call) {
+  curbs = List.filled_by(@walkers.size, index => @curb_to_reach(route, index, call))
+  moves = List.filled_by(@walkers.size, index => match curbs[index] {
     some(curb) => @toward_curb(index, curb, curb)
     none => @next_walker(route, index, blockers[index], call, time)
+  })
+
+  // How far a guest can be called in single file depends on how far the others get.
+  @walkers = List.filled_by(@walkers.size, index => {
+    if curbs[index] is some(curb) and route.fits_one_at(@walkers[index].place) {
+      @toward_curb_in_file(index, curb, moves)
+    } else {
+      moves[index]
+    }
   })
 }
 
@@ -108,7 +124,6 @@ fn Group.curb_to_reach(self, route: Route, index: Size, call: Decibels?) -> Plac
     return none
   }
 
-  if route.leg_ahead(walker.place) is some(leg) and leg.stretch.abreast == 1 { return none }
   route.far_curb(walker.place)
 }
 
@@ -125,9 +140,28 @@ fn Group.toward_curb(self, index: Size, curb: Place, limit: Place) -> Walker {
     return Walker { place, activity: :walking, is_leaving_road: place < curb }
   }
 
-  var waited = walker.waited
-  if walker.activity is not :browsing(_) { waited += 1 }
-  Walker { place, activity: :standing, waited, is_leaving_road: true }
+  var held = Walker { ..walker, activity: :standing, is_leaving_road: true }
+  if walker.activity is not :browsing(_) { held.waited += 1 }
+  held
+}
+
+// In single file a guest may come level with those who go before them, but doesn't pass them.
+// `moves` has where everyone would get to if they could.
+fn Group.toward_curb_in_file(self, index: Size, curb: Place, moves: [Walker]) -> Walker {
+  proved require index < @walkers.size and moves.size == @walkers.size
+
+  walker = @walkers[index]
+  var limit = curb, file_rank: Size = 0
+  for other, ahead in @walkers {
+    if ahead.activity is not :lost(_) | :browsing(_)
+        and (ahead.turn(), other) < (walker.turn(), index) {
+      limit = min(limit, moves[other].place)
+      file_rank += 1
+    }
+  }
+
+  next = @toward_curb(index, curb, limit)
+  if next.place > walker.place { Walker { ..next, file_rank } } else { next }
 }
 
 // Returns, for each guest, the place of the person whom they have to stay behind. Where three fit
@@ -152,7 +186,8 @@ fn Group.blockers(self, route: Route) -> List<Place> {
 }
 
 // Returns the guests who are in the queue and their walkers, from the front. Of guests who are
-// level, the one who has waited longest goes first, or else the one who's first in the list.
+// level, the one who has waited longest goes first, or else the one who was first in single file,
+// or else the one who's first in the list.
 fn Group.queue(self) -> List<(Size, Walker)> {
   claim every entry in result {
     @walkers.get(entry.0) is some(walker) and walker.is_queueing() and entry.1 == walker
@@ -173,7 +208,7 @@ fn Group.queue(self) -> List<(Size, Walker)> {
     if walker.activity is not :lost(_) | :browsing(_) { queue.push((index, walker)) }
   }
 
-  queue.sort_by(((_, walker)) => (-walker.place, -walker.waited))
+  queue.sort_by(((_, walker)) => walker.turn())
   queue
 }
 
@@ -187,7 +222,8 @@ spec fn Group.goes_before(self, first: Int, second: Int) -> Bool {
   @walkers.get(first) is some(ahead)
     and @walkers.get(second) is some(behind)
     and ahead.is_queueing()
-    and (-ahead.place, -ahead.waited, first) < (-behind.place, -behind.waited, second)
+    and (-ahead.place, -ahead.waited, ahead.file_rank, first)
+      < (-behind.place, -behind.waited, behind.file_rank, second)
 }
 
 // If this guest is in single file, everyone who goes before them is at `blocker` or beyond.
@@ -529,8 +565,9 @@ fn Group.next_walker(
   place = max(from, min(stride, min(followed, blocker) - gap))
   var waited = walker.waited
   if place == from { waited += 1 } else { waited = 0 }
+  file_rank = if place == from { walker.file_rank } else { 0 }
   stop_at_window(route, guest, from, place)
-    else Walker { place, activity: activity_of(route, from, place, time), waited }
+    else Walker { place, activity: activity_of(route, from, place, time), waited, file_rank }
 }
 
 fn Walker.down_side_street(self, pace: Pace) -> Walker {

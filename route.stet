@@ -159,6 +159,11 @@ pub fn Route.far_curb(self, place: Place) -> Place? {
   if leg.start < place and leg.stretch.ground is :crossing(_) { leg.end } else { none }
 }
 
+// Whether someone at `place` would walk on in single file.
+pub fn Route.fits_one_at(self, place: Place) -> Bool {
+  @leg_ahead(place) is some(leg) and leg.stretch.abreast == 1
+}
+
 // Returns where one second's walk leads. It goes on over plain borders, and ends at any other, so
 // that nobody can stride past a light or a junction, or onto ground of another kind or width.
 pub fn Route.stride(self, from: Place, pace: Pace, stair_pace: Pace, time: Size) -> Place {

@@ -878,3 +878,79 @@ test "a guest who's called out of the road doesn't pass the guide, and goes on o
   tour.keep_on(each(Choice.walk(500), Choice.walk_back(500)), 1)
   tour.expect_guest([(41, 1500, :standing), (42, 1630, :walking), (100, 2000, :standing)])
 }
+
+// Guests have filed into a single-file crossing, with a lane beyond it. The last in the list is in
+// front, at 1900, and the guide is back at the near curb.
+fn narrow_road(guests: [Guest], windows: [Window] = []) -> Tour {
+  lane = Stretch { length: 1000, abreast: 1 }
+  road = Stretch { ..lane, ground: :crossing(Light { green: 90, red: 30 }), windows }
+  var tour = silent_tour([Stretch { length: 1000 }, road, lane], guests)
+  tour.keep_on(:walk(1000), 1)
+  tour.keep_on(:walk(980), 1)
+  tour.wait_until(60)
+  tour.keep_on(:walk_back(1000), 1)
+  tour
+}
+
+test "guests in single file set off together, bunch up at the curb and go on in their order" {
+  var tour = narrow_road([90, 110, 130].map(pace => Guest { pace }))
+  expect tour.places() == [1740, 1820, 1900]
+
+  tour.keep_on(:call(90), 1)
+  expect tour.places() == [1830, 1930, 2000]
+
+  tour.keep_on(:wait, 2)
+  expect tour.places() == [2000, 2000, 2000]
+
+  tour.keep_on(:walk(1000), 30)
+  expect tour.places() == [2760, 2840, 2920]
+}
+
+test "guests in single file who reach the curb in the same second keep their order" {
+  var tour = narrow_road([300, 400, 600].map(pace => Guest { pace }))
+  tour.keep_on(:call(90), 1)
+  expect tour.places() == [2000, 2000, 2000]
+
+  tour.keep_on(:walk(1000), 30)
+  expect tour.places() == [2760, 2840, 2920]
+}
+
+test "a guest who's called out of the road doesn't overtake a slower one in single file" {
+  // The quicker one is held up by a window on the way, so that the slower one is in front.
+  windows = [Window { at: 100, wares: "books" }]
+  var tour = narrow_road([Guest { ..fond_of("books", 30), pace: 200 }, Guest { pace: 40 }], windows)
+  expect tour.places() == [1820, 1900]
+
+  tour.keep_on(:call(90), 1)
+  for place in [1940, 1980, 2000] {
+    expect tour.places() == [place, place] and tour.activities() == [:walking, :walking]
+    tour.keep_on(:wait, 1)
+  }
+
+  tour.keep_on(:walk(1000), 40)
+  expect tour.places() == [2840, 2920]
+}
+
+test "a guest who doesn't hear the call holds up those behind them in single file" {
+  var tour = narrow_road([Guest { pace: 100 }, Guest { hearing_loss: 40 }])
+  tour.keep_on(:call(90), 1)
+  tour.wait_until(90)
+  expect tour.places() == [1900, 1900] and tour.in_the_road() == [0, 1]
+
+  // One call was enough, so the guest who heard it keeps up as soon as the other moves.
+  tour.wait_until(120)
+  tour.keep_on(:walk(1000), 1)
+  tour.keep_on(:walk(80), 2)
+  expect tour.places() == [2000, 2000]
+
+  tour.keep_on(:walk(1000), 30)
+  expect tour.places() == [2840, 2920]
+}
+
+test "a guest who's called out of the road passes a shopper who didn't hear, even in single file" {
+  shopper = Guest { ..fond_of("books", 900), pace: 130, hearing_loss: 40 }
+  var tour = narrow_road([Guest { pace: 100 }, shopper], [Window { at: 900, wares: "books" }])
+  tour.keep_on(:call(90), 1)
+  tour.keep_on(:wait, 5)
+  expect tour.places() == [2000, 1900]
+}

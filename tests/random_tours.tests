@@ -134,7 +134,6 @@ fn is_lost(guest: Figure) -> Bool { guest.activity is :lost(_) }
 fn Setting.far_curb(self, place: Int) -> Int? {
   for index, stretch in @stretches {
     end = @end_of(index)
-    if stretch.abreast == 1 { continue }
     if stretch.ground is :crossing(_) and end - stretch.length < place < end { return end }
   }
 
@@ -189,13 +188,15 @@ test "nobody walks past where the guide was as the second began" (seed: u32) {
 }
 
 test "in single file nobody passes a guest who hasn't stepped aside" (seed: u32) {
-  play_at_random(seed, (setting, before, tour) => {
+  play_with_curbs(seed, each(false, true), (setting, before, tour, curbs) => {
     after = tour.scene()
     for index, guest in before.guests {
       if not setting.is_single_file(guest.place) { continue }
-      for other in before.guests {
+      for front, other in before.guests {
         if other.place > guest.place and other.activity is not :lost(_) | :browsing(_) {
-          expect after.guests[index].place < other.place
+          // A guest who's called out of the road keeps no distance, and may come level.
+          limit = if curbs.has(index) { after.guests[front].place } else { other.place - 1 }
+          expect after.guests[index].place <= limit
         }
       }
     }
@@ -223,10 +224,20 @@ test "a guest in single file is never passed, however long that would take" (see
   })
 }
 
+// Returns the guests in the queue who go before this one. `arrivals` has all the guests, in the
+// order in which they took their present places.
+fn going_before(scene: Scene, arrivals: [Size], index: Size) -> List<Size> {
+  from = scene.guests[index].place
+  earlier = arrivals[..arrivals.find(index) else panic("everyone has arrived")]
+  arrivals.filter(other => {
+    rival = scene.guests[other]
+    is_queueing(rival) and (rival.place > from or (rival.place == from and earlier.has(other)))
+  })
+}
+
 // Returns how far a guest gets in the coming second if no window tempts them, as README.md words
-// it. This counts who's ahead, where the library sorts a queue. `joined` has the time at which each
-// guest took their present place in the queue, for those who have left the start.
-fn Setting.reach(self, scene: Scene, joined: Map<Size, Size>, index: Size) -> Int {
+// it. This counts who's ahead, where the library sorts a queue.
+fn Setting.reach(self, scene: Scene, arrivals: [Size], index: Size) -> Int {
   figure = scene.guests[index]
   from = figure.place
   at = List.filled_by(@stretches.size, i => @end_of(i)).find_where(end => from < end)
@@ -234,13 +245,7 @@ fn Setting.reach(self, scene: Scene, joined: Map<Size, Size>, index: Size) -> In
   stretch = @stretches[at]
   if from == @end_of(at) - stretch.length and scene.red_lights.has(at) { return from }
 
-  var ahead = List<Int>()
-  for other, rival in scene.guests {
-    came_first = (joined.get(other) else 0, other) < (joined.get(index) else 0, index)
-    is_first = rival.place > from or (rival.place == from and came_first)
-    if is_first and is_queueing(rival) { ahead.push(rival.place) }
-  }
-
+  ahead = going_before(scene, arrivals, index).map(other => scene.guests[other].place)
   followed = if figure.following is some(:guest(other)) {
     scene.guests[other].place
   } else {
@@ -255,41 +260,70 @@ fn Setting.reach(self, scene: Scene, joined: Map<Size, Size>, index: Size) -> In
   max(from, to)
 }
 
-// Returns how far a guest who's called out of the road gets, a centimeter at a time.
-fn Setting.reach_toward(self, curb: Int, scene: Scene, index: Size) -> Int {
-  from = scene.guests[index].place
-  var to: Int = from
-  while to < curb and to - from < @guests[index].pace and to != scene.guide { to += 1 }
+// Returns how far a guest who's called out of the road gets, a centimeter at a time. `stops` are
+// the places of those whom they mayn't pass.
+fn reach_toward(curb: Int, from: Int, pace: Int, stops: [Int]) -> Int {
+  var to = from
+  while to < curb and to - from < pace and not stops.has(to) { to += 1 }
   to
 }
 
-test "guests go as far as their leader and the width of the street allow, or a call" (seed: u32) {
-  var joined = Map<Size, Size>()
-  play_with_curbs(seed, each(false, true), (setting, before, tour, curbs) => {
+// Checks each guest's every step. Returns how often one who was called out of the road reached the
+// curb, was held up by the guide, and was held up by another guest.
+fn check_steps(seed: u32, may_fetch: Bool) -> (Int, Int, Int) {
+  var arrivals = List<Size>(), at_curb = 0, at_guide = 0, at_guest = 0
+  play_with_curbs(seed, may_fetch, (setting, before, tour, curbs) => {
     after = tour.scene()
+    if before.time == 0 { arrivals = List.filled_by(after.guests.size, index => index) }
+
+    // Those who take a new place, each with how many they had to stay behind on a crossing.
+    var newcomers = List<(Size, Size)>()
     for index, guest in after.guests {
+      was = before.guests[index]
+      has_moved = guest.place > was.place
+      var file = List<Size>()
       if curbs.get(index) is some(curb) {
-        has_moved = guest.place > before.guests[index].place
-        expect guest.place == setting.reach_toward(curb, before, index)
+        if setting.is_single_file(was.place) { file = going_before(before, arrivals, index) }
+        stops = file.map(other => Int(after.guests[other].place)) + [Int(before.guide)]
+        pace = setting.guests[index].pace
+        expect guest.place == reach_toward(curb, was.place, pace, stops)
         expect guest.activity == if has_moved { Activity.walking } else { Activity.standing }
-        continue
+        if guest.place == curb {
+          at_curb += 1
+        } else if guest.place < was.place + pace {
+          if guest.place == before.guide { at_guide += 1 } else { at_guest += 1 }
+        }
+      } else if is_queueing(was) and not is_lost(guest) {
+        reach = setting.reach(before, arrivals, index)
+        expect if guest.activity is :browsing(_) {
+          guest.place <= reach
+        } else {
+          guest.place == reach
+        }
       }
 
-      if is_lost(guest) or not is_queueing(before.guests[index]) { continue }
-      reach = setting.reach(before, joined, index)
-      expect if guest.activity is :browsing(_) {
-        guest.place <= reach
-      } else {
-        guest.place == reach
+      if has_moved or not is_queueing(was) {
+        newcomers.push((if has_moved { file.size } else { 0 }, index))
       }
     }
 
-    for index, guest in before.guests {
-      if after.guests[index].place > guest.place or not is_queueing(guest) {
-        joined[index] = after.time
-      }
+    for (_, index) in newcomers.sorted() {
+      arrivals.retain(other => other != index)
+      arrivals.push(index)
     }
   })
+
+  (at_curb, at_guide, at_guest)
+}
+
+test "guests go as far as their leader and the width of the street allow, or a call" (seed: u32) {
+  _ = check_steps(seed, each(false, true))
+}
+
+test "in 3,000 towns many guests are called to the curb, and many are held up on the way" {
+  counts = List.filled_by(3000, seed => check_steps(u32(seed), true))
+  expect counts.sum(count => count.0) > 100
+  expect counts.sum(count => count.1) > 100 and counts.sum(count => count.2) > 100
 }
 
 test "a head count is of those in sight" (seed: u32) {
