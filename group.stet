@@ -1,5 +1,8 @@
 // How the guests move. In each second they all act on where everyone was when it began, so nobody
-// reacts faster for coming earlier in the list.
+// reacts faster for coming earlier in the list. Only guests who are called out of the road in
+// single file go by where those before them get to.
+
+part proofs/group
 
 import ./route { Decibels, Leg, Pace, Place, Route, Seconds, Window }
 import ./sight { can_see, horizon }
@@ -73,6 +76,7 @@ pub type Group {
   // Just those who are lost are in a side street.
   claim every walker in @walkers { walker.is_lost() == (walker.off_route > 0) }
   claim every walker in @walkers { walker.is_lost() or not walker.is_returning }
+  claim every walker in @walkers { not (walker.is_lost() and walker.is_leaving_road) }
 
 pub fn Group.new(guests: [Guest]) -> Group {
   Group { guests, walkers: guests.map(_ => Walker { place: 0, activity: :standing }), guide: 0 }
@@ -84,29 +88,47 @@ pub fn Group.move_guide(edit self, to: Place) { @guide = to }
 pub fn Group.move_guests(edit self, route: Route, call: Decibels?, time: Size) {
   proved require @guide <= route.length
   claim @guide == old @guide and identical(@guests, old @guests)
-  claim every index, next in @walkers {
-    (old self).is_lost_by_rule(route, index, next, time)
-      and (old self).walks_side_street(route, index, next, call)
-      and (old self).is_fair_step(route, index, next, time)
-      and (old self).keeps_file(route, index, next)
-      and (old self).keeps_behind_leader(route, index, next)
-      and (old self).heeds_windows(route, index, next, call)
-      and (old self).walks_on(route, index, next, time)
-      and (old self).is_true_activity(route, index, next, time)
+  claim every index, next in @walkers { (old self).allows(route, index, next, call, time) }
+  claim every index in 0..@walkers.size {
+    if (old self).is_called_over(route, index, call) { (old self).hurries(route, index, @walkers) }
   }
 
-  claim (old self).keeps_order(route, self)
+  claim (old self).keeps_order(route, self, call)
   claim (old self).keeps_turns(route, self)
 
-  blockers = @blockers(route)
+  spec before = self
   curbs = List.filled_by(@walkers.size, index => @curb_to_reach(route, index, call))
-  moves = List.filled_by(@walkers.size, index => match curbs[index] {
+  moves = @moves(route, curbs, call, time)
+  walkers = @kept_in_file(route, curbs, moves)
+  proof steps_are_allowed(self, route, curbs, moves, walkers, call, time)
+  proof called_guests_hurry(self, route, curbs, moves, walkers, call)
+  @walkers = walkers
+  proof file_is_kept(before, route, self, call, time)
+}
+
+// Returns where each guest would get to, if those who make for `curbs` could overtake.
+fn Group.moves(self, route: Route, curbs: [Place?], call: Decibels?, time: Size) -> List<Walker> {
+  proved require @guide <= route.length and @are_curbs(route, curbs, call)
+  claim @are_free_moves(curbs, result)
+  claim every index, next in result {
+    if curbs[index] is none {
+      @allows(route, index, next, call, time) and @counts_wait(index, next)
+    }
+  }
+
+  blockers = @blockers(route)
+  List.filled_by(@walkers.size, index => match curbs[index] {
     some(curb) => @toward_curb(index, curb, curb)
     none => @next_walker(route, index, blockers[index], call, time)
   })
+}
 
-  // How far a guest can be called in single file depends on how far the others get.
-  @walkers = List.filled_by(@walkers.size, index => {
+// How far a guest can be called in single file depends on how far the others get.
+fn Group.kept_in_file(self, route: Route, curbs: [Place?], moves: [Walker]) -> List<Walker> {
+  proved require @are_free_moves(curbs, moves)
+  claim @are_kept_in_file(route, curbs, moves, result)
+
+  List.filled_by(@walkers.size, index => {
     if curbs[index] is some(curb) and route.fits_one_at(@walkers[index].place) {
       @toward_curb_in_file(index, curb, moves)
     } else {
@@ -115,9 +137,69 @@ pub fn Group.move_guests(edit self, route: Route, call: Decibels?, time: Size) {
   })
 }
 
+// The rules for one guest's second. Some give way for a guest who's called out of the road.
+pub spec fn Group.allows(
+  self,
+  route: Route,
+  index: Int,
+  next: Walker,
+  call: Decibels?,
+  time: Size,
+) -> Bool {
+  @is_lost_by_rule(route, index, next, time)
+    and @walks_side_street(route, index, next, call)
+    and next.is_lost() == (next.off_route > 0)
+    and @is_fair_step(route, index, next, time)
+    and @is_true_activity(route, index, next, time)
+    and if @is_called_over(route, index, call) {
+      @makes_for_curb(route, index, next)
+    } else {
+      not next.is_leaving_road
+        and @keeps_file(route, index, next)
+        and @keeps_behind_leader(route, index, next)
+        and @heeds_windows(route, index, next, call)
+        and @walks_on(route, index, next, time)
+    }
+}
+
+// A guest is being called out of the road: they're strictly between the curbs, and hear a call now
+// or have heard one there.
+pub spec fn Group.is_called_over(self, route: Route, index: Int, call: Decibels?) -> Bool {
+  walker = @walkers[index]
+  not walker.is_lost()
+    and route.is_between_curbs(walker.place)
+    and (walker.is_leaving_road or @is_reached_by(route, index, call))
+}
+
+// A guest goes no further than the far curb, and keeps making for it until they're there. They stop
+// at no window, and don't walk past the guide.
+pub spec fn Group.makes_for_curb(self, route: Route, index: Int, next: Walker) -> Bool {
+  from = @walkers[index].place
+  from <= next.place <= from + @guests[index].pace
+    and not (from <= @guide < next.place)
+    and (if next.place > from { next.activity is :walking } else { next.activity is :standing })
+    and every leg in route.legs {
+      if leg.has_between_curbs(from) {
+        next.place <= leg.end and next.is_leaving_road == (next.place < leg.end)
+      }
+    }
+}
+
+// A guest goes at their pace for level ground, and only stops short at the curb, at the guide or on
+// coming level with someone who goes before them in single file.
+pub spec fn Group.hurries(self, route: Route, index: Int, after: [Walker]) -> Bool {
+  (from, to) = (@walkers[index].place, after[index].place)
+  to == from + @guests[index].pace
+    or (any leg in route.legs { leg.has_between_curbs(from) and leg.end == to })
+    or to == @guide
+    or (route.is_single_file(from)
+      and any other, ahead in after { @goes_before(other, index) and ahead.place == to })
+}
+
 // Returns the far curb that this guest makes for, if they've been called out of the road.
 fn Group.curb_to_reach(self, route: Route, index: Size, call: Decibels?) -> Place? {
   proved require index < @walkers.size
+  claim @is_curb(route, index, result, call)
 
   walker = @walkers[index]
   if walker.is_lost() or not (walker.is_leaving_road or @hears_call(route, index, call)) {
@@ -131,6 +213,9 @@ fn Group.curb_to_reach(self, route: Route, index: Size, call: Decibels?) -> Plac
 // from anyone, but still don't walk past the guide.
 fn Group.toward_curb(self, index: Size, curb: Place, limit: Place) -> Walker {
   proved require index < @walkers.size
+  proved require @can_make_for(index, curb) and @walkers[index].place <= limit <= curb
+  claim @is_curb_walk(index, curb, result) and result.place == @reach(index, limit)
+  claim result.place == @walkers[index].place or result.file_rank == 0
 
   walker = @walkers[index]
   from = walker.place
@@ -140,8 +225,13 @@ fn Group.toward_curb(self, index: Size, curb: Place, limit: Place) -> Walker {
     return Walker { place, activity: :walking, is_leaving_road: place < curb }
   }
 
+  // A shopper only joins the queue now, and anyone else keeps their turn in it.
+  if walker.activity is :browsing(_) {
+    return Walker { place, activity: :standing, is_leaving_road: true }
+  }
+
   var held = Walker { ..walker, activity: :standing, is_leaving_road: true }
-  if walker.activity is not :browsing(_) { held.waited += 1 }
+  held.waited += 1
   held
 }
 
@@ -149,10 +239,21 @@ fn Group.toward_curb(self, index: Size, curb: Place, limit: Place) -> Walker {
 // `moves` has where everyone would get to if they could.
 fn Group.toward_curb_in_file(self, index: Size, curb: Place, moves: [Walker]) -> Walker {
   proved require index < @walkers.size and moves.size == @walkers.size
+  proved require every other, move in moves { @walkers[other].place <= move.place }
+  proved require @can_make_for(index, curb)
+  claim @is_curb_walk(index, curb, result) and @stays_in_file(index, curb, moves, result)
 
   walker = @walkers[index]
   var limit = curb, file_rank: Size = 0
   for other, ahead in @walkers {
+    invariant file_rank == range_list(0, other).count(done => @goes_before(done, index))
+    invariant limit <= curb and every done in 0..other {
+      if @goes_before(done, index) { limit <= moves[done].place }
+    }
+
+    invariant limit == curb
+      or any done in 0..other { @goes_before(done, index) and limit == moves[done].place }
+
     if ahead.activity is not :lost(_) | :browsing(_)
         and (ahead.turn(), other) < (walker.turn(), index) {
       limit = min(limit, moves[other].place)
@@ -243,11 +344,13 @@ pub spec fn Group.keeps_file(self, route: Route, index: Int, next: Walker) -> Bo
 }
 
 // A guest in single file is still behind everyone who was ahead of them and hadn't stepped aside.
-pub spec fn Group.keeps_order(self, route: Route, after: Group) -> Bool {
+// One who's called out of the road may come level.
+pub spec fn Group.keeps_order(self, route: Route, after: Group, call: Decibels?) -> Bool {
   every back, behind in @walkers {
     every front, ahead in @walkers {
       if route.is_single_file(behind.place) and ahead.is_queueing() and behind.place < ahead.place {
-        after.walkers[back].place < after.walkers[front].place
+        lead = after.walkers[front].place - after.walkers[back].place
+        lead > 0 or (lead == 0 and @is_called_over(route, back, call))
       }
     }
   }
@@ -523,11 +626,9 @@ fn Group.next_walker(
   claim if @is_someone_ahead(index, blocker) { @walks_on(route, index, result, time) }
   claim result.place == @walkers[index].place or result.place + gap <= blocker
   claim if not @walkers[index].is_queueing() { result.place == @walkers[index].place }
-  claim if not result.is_lost() {
-    now = @walkers[index]
-    has_waited = now.is_queueing() and result.is_queueing() and result.place == now.place
-    result.waited == if has_waited { now.waited + 1 } else { 0 }
-  }
+  claim @counts_wait(index, result)
+  claim result.place == @walkers[index].place or result.file_rank == 0
+  claim not result.is_leaving_road
 
   claim @walks_side_street(route, index, result, call)
     and result.is_lost() == (result.off_route > 0)

@@ -155,12 +155,19 @@ pub fn Route.is_in_road_on_red(self, place: Place, time: Size) -> Bool {
 
 // Returns the far curb of the crossing whose curbs `place` is strictly between, if there is one.
 pub fn Route.far_curb(self, place: Place) -> Place? {
+  claim match result {
+    some(curb) => any leg in @legs { leg.has_between_curbs(place) and leg.end == curb }
+    none => not @is_between_curbs(place)
+  }
+
   leg = try @leg_ahead(place)
   if leg.start < place and leg.stretch.ground is :crossing(_) { leg.end } else { none }
 }
 
 // Whether someone at `place` would walk on in single file.
 pub fn Route.fits_one_at(self, place: Place) -> Bool {
+  claim result == @is_single_file(place)
+
   @leg_ahead(place) is some(leg) and leg.stretch.abreast == 1
 }
 
@@ -279,6 +286,15 @@ pub spec fn Route.passes_only_plain_borders(self, from: Int, to: Int) -> Bool {
 
 // Someone at `place` would walk on this leg next.
 pub spec fn Leg.holds(self, place: Int) -> Bool { @start <= place < @end }
+
+// This leg is a crossing, and `place` is on it and at neither curb.
+pub spec fn Leg.has_between_curbs(self, place: Int) -> Bool {
+  @stretch.ground is :crossing(_) and @start < place < @end
+}
+
+pub spec fn Route.is_between_curbs(self, place: Int) -> Bool {
+  any leg in @legs { leg.has_between_curbs(place) }
+}
 
 // Someone at `place` is at this leg's curb, and its light is red.
 pub spec fn Leg.stops(self, place: Int, time: Size) -> Bool { place == @start and @is_red(time) }

@@ -70,6 +70,10 @@ pub type Tour { route: Route, group: Group, telling: Telling, turns: TurnLog, ti
   claim every walker in @group.walkers {
     if walker.activity is :lost(turn) { @route.is_junction(turn.stretch, walker.place) }
   }
+  // A guest who's making for a curb is still on the crossing.
+  claim every walker in @group.walkers {
+    if walker.is_leaving_road { @route.is_between_curbs(walker.place) }
+  }
 
 // Begins a tour, with everyone at the start of the route.
 export fn Tour.new(stretches: [Stretch], guests: [Guest], stories: [Story]) -> Tour fails BadRoute
@@ -167,34 +171,47 @@ export fn Tour.step(edit self, choice: Choice) -> Outcome fails NoSuchPassage us
   // No guest hangs back without a reason, and each is said to be doing what they did.
   claim if succeeds {
     every guest, next in @group.walkers {
-      before.group.walks_on(@route, guest, next, before.time)
-        and before.group.is_true_activity(@route, guest, next, before.time)
+      before.group.is_true_activity(@route, guest, next, before.time)
+        and if before.group.is_called_over(@route, guest, called) {
+          before.group.hurries(@route, guest, @group.walkers)
+        } else {
+          before.group.walks_on(@route, guest, next, before.time)
+        }
     }
   }
 
-  // No guest walks into or past the person whom they follow.
+  // Just those who hear a call between the curbs set off for the far one, and it takes them no
+  // further. The others keep their distance from whomever they follow and in single file, and stop
+  // at just the windows that tempt them.
   claim if succeeds {
-    every guest, next in @group.walkers { before.group.keeps_behind_leader(@route, guest, next) }
+    every guest, next in @group.walkers {
+      if before.group.is_called_over(@route, guest, called) {
+        before.group.makes_for_curb(@route, guest, next)
+      } else {
+        not next.is_leaving_road
+          and before.group.keeps_behind_leader(@route, guest, next)
+          and before.group.keeps_file(@route, guest, next)
+          and before.group.heeds_windows(@route, guest, next, called)
+      }
+    }
   }
 
-  // A guest who's further along than the guide stays there, and can't get lost.
+  // A guest who's further along than the guide can't get lost, and stays there unless they're
+  // called out of the road.
   claim every guest, now in before.group.walkers {
+    next = @group.walkers[guest]
     if now.place > before.group.guide and not now.is_lost() {
-      @group.walkers[guest].place == now.place and not @group.walkers[guest].is_lost()
+      not next.is_lost()
+        and (next.place == now.place or before.group.is_called_over(@route, guest, called))
     }
   }
 
-  // Guests stop at the windows that tempt them, and at no others.
-  claim if succeeds {
-    every guest, next in @group.walkers { before.group.heeds_windows(@route, guest, next, called) }
+  // Whatever is called, nobody walks past the guide, and nobody overtakes in single file.
+  claim every guest, now in before.group.walkers {
+    not (now.place <= before.group.guide < @group.walkers[guest].place)
   }
 
-  // In single file guests go in turn and keep their distance, so nobody overtakes.
-  claim if succeeds {
-    every guest, next in @group.walkers { before.group.keeps_file(@route, guest, next) }
-  }
-
-  claim before.group.keeps_order(@route, @group)
+  claim before.group.keeps_order(@route, @group, called)
 
   // Nobody jumps the queue.
   claim if succeeds { before.group.keeps_turns(@route, @group) }
