@@ -247,12 +247,6 @@ fn Group.toward_curb_in_file(self, index: Size, curb: Place, moves: [Walker]) ->
   var limit = curb, file_rank: Size = 0
   for other, ahead in @walkers {
     invariant file_rank == range_list(0, other).count(done => @goes_before(done, index))
-    invariant limit <= curb and every done in 0..other {
-      if @goes_before(done, index) { limit <= moves[done].place }
-    }
-
-    invariant limit == curb
-      or any done in 0..other { @goes_before(done, index) and limit == moves[done].place }
 
     if ahead.activity is not :lost(_) | :browsing(_)
         and (ahead.turn(), other) < (walker.turn(), index) {

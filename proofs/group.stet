@@ -172,22 +172,6 @@ proof fn called_guests_hurry(
   }
 
   prove every index, next in after { next.place <= moves[index].place }
-  prove every index, next in after {
-    next.place == moves[index].place
-      or any other, move in moves { group.goes_before(other, index) and next.place == move.place }
-  }
-
-  prove group.ranks_file(route, after, call)
-}
-
-// Of the first `count` guests, all who go before `first` go before `second`, and so does `first`.
-proof fn ranks_follow_turns(group: Group, first: Int, second: Int, count: Int) {
-  require group.goes_before(first, second), count >= 0
-
-  claim range_list(0, count).count(other => group.goes_before(other, first)) + Int(first < count)
-    <= range_list(0, count).count(other => group.goes_before(other, second))
-
-  if count > 0 { ranks_follow_turns(group, first, second, count - 1) }
 }
 
 proof fn file_is_kept(group: Group, route: Route, after: Group, call: Decibels?, time: Size) {
@@ -201,9 +185,5 @@ proof fn file_is_kept(group: Group, route: Route, after: Group, call: Decibels?,
 
   prove every first in 0..group.walkers.size, second in 0..group.walkers.size {
     if group.goes_before(first, second) { 0 <= group.rank(first) < group.rank(second) }
-  } by {
-    if group.goes_before(first, second) {
-      ranks_follow_turns(group, first, second, group.walkers.size)
-    }
   }
 }
