@@ -185,3 +185,30 @@ fn two_hundred_guests_are_called_back_and_turn_wrong_for_three_hours() {
         200
     );
 }
+
+#[test]
+fn two_hundred_guests_are_called_over_a_single_file_crossing_for_three_hours() {
+    let mut route = vec![street(1); 499];
+    route.push(Stretch {
+        ground: Ground::Crossing(Light::with_defaults(1000, 86_400)),
+        abreast: 1,
+        ..street(1_000_000)
+    });
+    let guests: Vec<_> = (100..300)
+        .map(|pace| Guest {
+            pace,
+            ..Guest::with_defaults()
+        })
+        .collect();
+    let mut tour = Tour::new(&route, &guests, &[]).unwrap();
+    for _ in 0..800 {
+        tour.step(&Choice::Walk(1_000_000)).unwrap();
+    }
+    for _ in 0..10_000 {
+        tour.step(&Choice::Call(194)).unwrap();
+    }
+
+    let scene = tour.scene().unwrap();
+    assert!(scene.guests.iter().all(|guest| guest.place == 1_000_499));
+    assert!(tour.in_the_road().unwrap().is_empty());
+}
