@@ -46,6 +46,7 @@ Units are centimeters, seconds and decibels. Stretches, guests, stories and pass
 - **Queueing.** A stretch fits `abreast` people side by side. Where that's one, nobody overtakes, except to pass someone at a window.
 - **Hearing.** A voice is measured at a meter, and fades by 6 dB each time the distance doubles. It has to match the loudest stretch between speaker and listener, plus the listener's `hearing_loss`. Each second of a passage is heard or missed by itself, so telling it again fills in the gaps.
 - **Calling.** `Call(voice)` reaches each guest who's within earshot as its second begins. For a lost guest, that's the distance to their junction plus how far down they are, with the noise as if they stood at the junction. A shopper who hears it stops browsing. A lost guest who hears it walks back to the junction, and turns wrong again if they see nobody to follow there.
+- **Out of the road.** A guest who hears a call while strictly between the curbs makes for that crossing's far curb, whatever the light shows, and even if they're ahead of the guide. They go at their pace for level ground from that second on, with no second call. They keep no distance and stop at no window, and any number may bunch up at the curb, where the usual rules apply again. They still don't walk past the guide, or overtake in single file, so a guide who's in the road, or a guest in single file who didn't hear, can keep them there.
 
 A large group's tail can be far behind even when it has closed up, so don't just wait for `stragglers` to be empty. The sample's `gather` also stops once nobody can come closer.
 
@@ -56,15 +57,16 @@ For every route, group and series of choices:
 - **Hearing.** A guest hears a second of a passage exactly when it's spoken while they're within earshot, behind the guide or ahead, and not lost. A passage is told in order, and starts again after any other choice, even another passage of the same story. `heard()` counts each second that was heard once, so it never exceeds the story's length.
 - **Getting lost.** A guest gets lost exactly when they're at a junction, aren't ahead of the guide and can see nobody to follow. Nobody steps over a junction, and a guest who was in a head count isn't lost in the next second.
 - **Getting back.** A lost guest walks down the side street at their pace until they're 10 m down or hear a call. From then on they walk up it at that pace, and they're lost until they stand at the junction that they left by. There's no other way back.
-- **Waiting.** A guest who's further along than the guide stays in that place, follows nobody and doesn't get lost.
+- **Waiting.** A guest who's further along than the guide follows nobody and doesn't get lost, and stays in that place unless they're called out of the road.
 - **Head counts.** A head count has exactly the guests who aren't lost and are in the guide's sight, behind or ahead.
 - **Lights.** A light keeps its timing, and neither the guide nor a guest steps onto a crossing while it's red, from either curb.
 - **In the road.** `in_the_road()` has exactly the guests who are standing or browsing strictly between the curbs of a crossing that the scene shows as red, in the order of the guest list.
+- **Out of the road.** A guest sets off for the far curb exactly when they hear a call while strictly between the curbs. They keep making for it until they're there, stop at no window and go no further. They walk at their pace for level ground, and stop short only on coming level with the guide, or with someone whose turn is first in single file.
 - **The guide's pace.** The guide walks on or back at the chosen pace, or half of it rounded up on stairs, and stops short only at a red light, the first border that isn't plain or either end of the route. The guide stands still for any other choice.
-- **The guests' paces.** No guest goes backward along the route, walks to within 80 cm of the guide or the person they follow, outruns their own pace for the ground they're on or steps over a border that isn't plain. They go slower only for a red light, such a border, a window or a wrong turn, or when they're ahead of the guide or have come within 80 cm of someone who's ahead or whose turn is first.
+- **The guests' paces.** No guest goes backward along the route, walks past where the guide was as the second began, outruns their own pace for the ground they're on or steps over a border that isn't plain. Unless they're called out of the road, they don't walk to within 80 cm of the guide or the person they follow, and go slower only for a red light, such a border, a window or a wrong turn, or when they're ahead of the guide or have come within 80 cm of someone who's ahead or whose turn is first.
 - **Cut streets.** Cutting a level stretch or stairs in two, with the corner and junction left where they were, changes neither where a second's free walk leads, on or back, nor who sees whom, nor who's within earshot.
-- **Single file.** A guest in single file stays behind everyone ahead who isn't at a window or lost, and never walks to within 80 cm of them. One who's waiting to enter a lane goes in before anyone who comes up later.
-- **Windows.** A guest stops at every window that tempts them and at no other, for as long as the most tempting one in that place keeps them, unless they get lost there. They leave sooner exactly when they hear a call.
+- **Single file.** A guest in single file never passes anyone ahead who isn't at a window or lost. They don't walk to within 80 cm of them either, unless they're called out of the road. Then they may come level, and still go after them. One who's waiting to enter a lane goes in before anyone who comes up later.
+- **Windows.** A guest stops at every window that tempts them and at no other, for as long as the most tempting one in that place keeps them, unless they get lost there or are being called out of the road. They leave sooner exactly when they hear a call.
 - **What the game is told.** `wrong_turns()` has every wrong turn once and for good, with the junction, the second and any second of return. A guest is lost exactly while their latest has no time of return. `stragglers()` has each guest who's too far behind and not lost once, with their distance and activity. Both are in order. `scene()` has the time, everyone's place, distance down a side street and activity, every red light, and whom each guest follows: nobody if they're lost or ahead of the guide, or else the guide if in sight, or else the furthest guest ahead who is. An activity, and the outcome of a step, say what really happened.
 - **Refusals.** A route is refused exactly when it's empty, is too long or has a window past the end of its stretch. Of the choices whose numbers are in range, only speaking a passage that doesn't exist is refused, and that changes nothing.
 
@@ -75,7 +77,7 @@ The proofs take three things as given, which are only tested: how far a voice ca
 
 The proofs don't say that a guest passes someone where there's room, or someone at a window, nor that they wait where a street wider than single file is full. Those are tested against a plain version on invented towns. Also only tested are which reason a refusal gives, and the Rust game, whose careful trainee is tested to arrive with groups of up to 100. Its third trainee is tested in the old town and on a few small routes. That one gives up after two trips, so it may begin without a guest who can't hear its call, or the tail of a queue that's longer than the view.
 
-That a guest who gets back goes behind those who were waiting, and that a call changes nothing for guests who aren't lost or browsing, are only tested. So is that a tour with no walking back and no call goes as it did before those were added.
+That a guest who gets back goes behind those who were waiting, and that a call changes nothing for guests who aren't lost, browsing or between the curbs, are only tested. So is that a tour with no walking back and no call goes as it did before those were added, and that one in which nobody hears a call between the curbs goes as it did before that brought guests out of the road.
 
 That cutting stretches into pieces changes nothing else in a whole tour, but their numbers, is tested by playing invented towns both whole and cut.
 
@@ -83,4 +85,4 @@ A guide who gathers the group after every meter is tested to reach the end, and 
 
 The proofs stop at the Stet code, and don't cover how values are passed to and from Rust. Numbers from Rust are checked against their ranges on every call.
 
-A step takes time in proportion to guests × (guests + stretches), and memory grows with the seconds that each guest has heard and the wrong turns that they've taken. Three hours with 200 guests and 500 stretches, half of it talk, took about 3 seconds and 150 MB. Three hours of calling them back, with half a million wrong turns, took about 2.5 seconds.
+A step takes time in proportion to guests × (guests + stretches), and memory grows with the seconds that each guest has heard and the wrong turns that they've taken. Three hours with 200 guests and 500 stretches, half of it talk, took about 3 seconds and 150 MB. Three hours of calling them back, with half a million wrong turns, took about 3 seconds, and three hours of calling them over one single-file crossing took about 2.5.
