@@ -61,13 +61,16 @@ For every route, group and series of choices:
 - **Head counts.** A head count has exactly the guests who aren't lost and are in the guide's sight, behind or ahead.
 - **Lights.** A light keeps its timing, and neither the guide nor a guest steps onto a crossing while it's red, from either curb.
 - **In the road.** `in_the_road()` has exactly the guests who are standing or browsing strictly between the curbs of a crossing that the scene shows as red, in the order of the guest list.
-- **Out of the road.** A guest sets off for the far curb exactly when they hear a call while strictly between the curbs. They keep making for it until they're there, stop at no window and go no further. They walk at their pace for level ground, and stop short only on coming level with the guide, or with someone whose turn is first in single file.
+- **Out of the road.** A guest sets off for the far curb exactly when they hear a call while strictly between the curbs. They keep making for it until they're there, stop at no window and go no further. They walk at their pace for level ground. Only the guide, or someone before them in single file, can hold them up, and they come level with that person first.
 - **The guide's pace.** The guide walks on or back at the chosen pace, or half of it rounded up on stairs, and stops short only at a red light, the first border that isn't plain or either end of the route. The guide stands still for any other choice.
-- **The guests' paces.** No guest goes backward along the route, walks past where the guide was as the second began, outruns their own pace for the ground they're on or steps over a border that isn't plain. Unless they're called out of the road, they don't walk to within 80 cm of the guide or the person they follow, and go slower only for a red light, such a border, a window or a wrong turn, or when they're ahead of the guide or have come within 80 cm of someone who's ahead or whose turn is first.
+- **The guests' paces.** No guest goes backward along the route, walks past where the guide was as the second began, outruns their own pace for the ground they're on or steps over a border that isn't plain.
+- **Keeping up.** A guest who isn't being called out of the road never walks to within 80 cm of the guide or the person they follow. They go at their full pace unless they're ahead of the guide, or are stopped by a red light, a border that isn't plain, a window, a wrong turn or someone before them who's within 80 cm.
 - **Cut streets.** Cutting a level stretch or stairs in two, with the corner and junction left where they were, changes neither where a second's free walk leads, on or back, nor who sees whom, nor who's within earshot.
-- **Single file.** A guest in single file never passes anyone ahead who isn't at a window or lost. They don't walk to within 80 cm of them either, unless they're called out of the road. Then they may come level, and still go after them. One who's waiting to enter a lane goes in before anyone who comes up later.
+- **Single file.** A guest in single file never passes anyone ahead who isn't at a window or lost, and doesn't walk to within 80 cm of them. One who's called out of the road may come level, but keeps their turn in the queue. A guest who's waiting right at a lane's entrance goes in before anyone who comes up later. One who waits further back, where the street is wider, can be passed.
 - **Windows.** A guest stops at every window that tempts them and at no other, for as long as the most tempting one in that place keeps them, unless they get lost there or are being called out of the road. They leave sooner exactly when they hear a call.
-- **What the game is told.** `wrong_turns()` has every wrong turn once and for good, with the junction, the second and any second of return. A guest is lost exactly while their latest has no time of return. `stragglers()` has each guest who's too far behind and not lost once, with their distance and activity. Both are in order. `scene()` has the time, everyone's place, distance down a side street and activity, every red light, and whom each guest follows: nobody if they're lost or ahead of the guide, or else the guide if in sight, or else the furthest guest ahead who is. An activity, and the outcome of a step, say what really happened.
+- **Wrong turns.** `wrong_turns()` has every wrong turn once and for good, earliest first, with the junction, the second and any second of return. A guest is lost exactly while their latest has no time of return.
+- **Stragglers.** `stragglers()` has each guest who's too far behind and not lost once, furthest back first, with their distance and activity.
+- **The scene.** `scene()` has the time, every red light, and everyone's place, distance down a side street and activity. It says that a guest follows nobody if they're lost or ahead of the guide, or else the guide if in sight, or else the furthest guest ahead who is. An activity, and the outcome of a step, say what really happened.
 - **Refusals.** A route is refused exactly when it's empty, is too long or has a window past the end of its stretch. Of the choices whose numbers are in range, only speaking a passage that doesn't exist is refused, and that changes nothing.
 
 The compiler also checks that no call uses a clock, chance or anything else outside the tour, so the same choices give the same tour.
@@ -77,9 +80,13 @@ The proofs take three things as given, which are only tested: how far a voice ca
 
 The proofs don't say that a guest passes someone where there's room, or someone at a window, nor that they wait where a street wider than single file is full. Those are tested against a plain version on invented towns. Also only tested are which reason a refusal gives, and the Rust game, whose careful trainee is tested to arrive with groups of up to 100. Its third trainee is tested in the old town and on a few small routes. That one gives up after two trips, so it may begin without a guest who can't hear its call, or the tail of a queue that's longer than the view.
 
-That a guest who gets back goes behind those who were waiting, and that a call changes nothing for guests who aren't lost, browsing or between the curbs, are only tested. So is that a tour with no walking back and no call goes as it did before those were added, and that one in which nobody hears a call between the curbs goes as it did before that brought guests out of the road.
-
-That cutting stretches into pieces changes nothing else in a whole tour, but their numbers, is tested by playing invented towns both whole and cut.
+These are only tested too:
+- A guest who gets back from a side street goes behind those who were waiting.
+- Of guests who reach one place in the same second, the one who's first in the list goes first, unless they were called there in single file.
+- A call changes nothing for guests who aren't lost, browsing or between the curbs.
+- A tour with no walking back and no call goes as it did before those were added.
+- A tour in which nobody hears a call between the curbs goes as it did before calls brought guests out of the road.
+- Cutting stretches into pieces changes nothing in a whole tour but their numbers. Invented towns are played both whole and cut.
 
 A guide who gathers the group after every meter is tested to reach the end, and to lose nobody at a junction from which one can see a meter plus 80 cm for each guest. With a shorter view, even that guide can lose someone.
 
