@@ -398,7 +398,7 @@ test "a guest who's exactly at either curb isn't in the road" {
   expect far.places() == [2000, 2000, 2000, 1920] and far.in_the_road() == [3]
 }
 
-test "a guest who's still walking across on red isn't in the road" {
+test "a guest who's walking across in good time on red isn't in the road" {
   var tour = road_tour([Guest { pace: 50 }])
   tour.keep_on(:walk(130), 30)
   expect tour.scene().red_lights == [1]
@@ -412,6 +412,71 @@ test "a guest who browses on a crossing is in the road once it's red" {
 
   tour.keep_on(:wait, 1)
   expect tour.in_the_road() == [1]
+}
+
+test "guests behind a guide who creeps over a crossing are in the road for the rest of the red" {
+  var tour = road_tour(List.filled(3, Guest {}))
+  tour.keep_on(:walk(130), 9)
+  expect tour.scene().guide == 1130
+
+  tour.keep_on(:walk(1), 21)
+  for time in 30..=60 {
+    expect tour.scene().time == time and tour.places() == List.filled(3, 1040 + time)
+    expect tour.activities() == List.filled(3, Activity.walking)
+    expect tour.in_the_road() == if 32 <= time <= 59 { [0, 1, 2] } else { [] }
+    tour.keep_on(:walk(1), 1)
+  }
+}
+
+// The guide has stopped at 1180, with the only guest a meter into the road.
+fn tour_paused_on_road() -> Tour {
+  var tour = road_tour([Guest {}])
+  tour.keep_on(:walk(130), 9)
+  tour.keep_on(:walk(50), 1)
+  expect tour.scene().guide == 1180
+  tour
+}
+
+test "a guest who's led across too slowly is in the road once they're behind 50 cm a second" {
+  var tour = tour_paused_on_road()
+  tour.wait_until(28)
+  for _ in 28..44 {
+    tour.keep_on(:walk(40), 1)
+    expect tour.in_the_road() == []
+  }
+
+  expect tour.places() == [1700] and tour.activities() == [:walking]
+
+  tour.keep_on(:walk(40), 1)
+  expect tour.places() == [1740] and tour.activities() == [:walking] and tour.in_the_road() == [0]
+
+  tour.keep_on(:walk(40), 7)
+  expect tour.places() == [2000] and tour.in_the_road() == []
+}
+
+test "a guest who can't walk 50 cm a second isn't in the road while they keep their own pace" {
+  var tour = road_tour([Guest { pace: 40 }])
+  for time in 1..=60 {
+    tour.keep_on(:walk(130), 1)
+    expect tour.in_the_road() == []
+    if time is 30 | 50 {
+      expect tour.places() == [if time == 30 { 1160 } else { 1960 }]
+      expect tour.activities() == [:walking]
+    }
+  }
+}
+
+test "a guest who sets off late is in the road until they've made up for it, called or not" {
+  var tour = tour_paused_on_road()
+  tour.wait_until(39)
+  tour.keep_on(:walk(500), 3)
+  expect tour.scene().guide == 2500
+
+  tour.keep_on(each(Choice.wait, Choice.call(90)), 2)
+  expect tour.places() == [1620] and tour.activities() == [:walking] and tour.in_the_road() == [0]
+
+  tour.wait_until(45)
+  expect tour.places() == [1750] and tour.activities() == [:walking] and tour.in_the_road() == []
 }
 
 // At 72 dB over 60 dB of noise, a voice carries 4 m.
