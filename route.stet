@@ -130,12 +130,21 @@ pub fn Leg.is_red(self, time: Size) -> Bool {
   (time + light.offset) % (light.green + light.red) >= light.green
 }
 
+// Returns how long this leg's light has been red, which is 0 in the first second that it shows red.
+pub fn Leg.seconds_red(self, time: Size) -> Size {
+  proved require @is_red(time)
+
+  :crossing(light) = @stretch.ground else return 0
+  (time + light.offset) % (light.green + light.red) - light.green
+}
+
 // In each of its cycles a light is green for its first seconds, and red for the rest.
 pub proof fn light_keeps_time(leg: Leg, light: Light, time: Size, cycles: Size, second: Size) {
   require leg.stretch.ground == :crossing(light), second < light.green + light.red
   require time + light.offset == cycles * (light.green + light.red) + second
 
   claim leg.is_red(time) == (second >= light.green)
+  claim if leg.is_red(time) { leg.seconds_red(time) == second - light.green }
 }
 
 // Returns the leg that someone at `place` would walk on next, or none at the end of the route.

@@ -378,7 +378,17 @@ export fn Tour.stragglers(self, allowed: Size) -> List<Straggler> uses nothing {
 // Returns the guests who are standing or browsing between the curbs of a crossing that's red now,
 // in order. Someone who's still walking across, or is exactly at a curb, isn't among them.
 export fn Tour.in_the_road(self) -> List<Size> uses nothing {
-  claim result == range_list(0, @group.walkers.size).filter(guest => @is_stopped_on_red(guest))
+  claim result == range_list(0, @group.walkers.size).filter(guest => @is_in_the_road(guest))
+
+  // However they're led, nobody stays on a red crossing unreported for longer than it takes to walk
+  // all of it slowly.
+  claim every guest, walker in @group.walkers {
+    every leg in @route.legs {
+      if leg.has_between_curbs(walker.place) and leg.is_red(@time) and not result.has(guest) {
+        leg.seconds_red(@time) * min(@group.guests[guest].pace, 50) < leg.end - leg.start
+      }
+    }
+  }
 
   var stopped = List<Size>()
   for guest, walker in @group.walkers {
@@ -391,10 +401,15 @@ export fn Tour.in_the_road(self) -> List<Size> uses nothing {
   stopped
 }
 
-spec fn Tour.is_stopped_on_red(self, guest: Int) -> Bool {
+spec fn Tour.is_in_the_road(self, guest: Int) -> Bool {
   walker = @group.walkers[guest]
-  walker.activity is :standing | :browsing(_)
-    and any leg in @route.legs { leg.start < walker.place < leg.end and leg.is_red(@time) }
+  pace = @group.guests[guest].pace
+  any leg in @route.legs {
+    leg.has_between_curbs(walker.place)
+      and leg.is_red(@time)
+      and (walker.activity is :standing | :browsing(_)
+        or walker.place - leg.start < leg.seconds_red(@time) * if pace < 50 { pace } else { 50 })
+  }
 }
 
 // Returns every wrong turn so far, earliest first. A guest who got back may be there more than

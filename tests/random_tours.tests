@@ -389,21 +389,61 @@ test "wrong turns and stragglers agree with the scene" (seed: u32) {
   })
 }
 
-test "those in the road are those whom the scene shows stopped on a red crossing" (seed: u32) {
-  play_at_random(seed, (setting, before, tour) => {
-    scene = tour.scene()
-    var stopped = List<Size>()
-    for index, guest in scene.guests {
-      is_still = guest.place == before.guests[index].place or guest.activity is :browsing(_)
-      is_on_red = scene.red_lights.any(at => {
-        0 < setting.end_of(at) - guest.place < setting.stretches[at].length
-      })
+// Works out from the scenes who's in the road, and returns how many of them are on the move.
+// `last_green` has the last time at which each stretch wasn't shown red.
+fn Setting.check_road(self, before: Scene, tour: Tour, edit last_green: Map<Size, Int>) -> Int {
+  for at in 0..@stretches.size {
+    if not before.red_lights.has(at) { last_green[at] = before.time }
+  }
 
-      if is_still and is_on_red { stopped.push(index) }
+  scene = tour.scene()
+  var in_the_road = List<Size>(), moving = 0
+  for index, guest in scene.guests {
+    is_still = guest.place == before.guests[index].place or guest.activity is :browsing(_)
+    for at in scene.red_lights {
+      past_curb = guest.place - (@end_of(at) - @stretches[at].length)
+      if not (0 < past_curb < @stretches[at].length) { continue }
+
+      seconds_red = scene.time - (last_green[at] + 1)
+      if is_still or past_curb < seconds_red * min(@guests[index].pace, 50) {
+        in_the_road.push(index)
+        if not is_still { moving += 1 }
+      }
     }
+  }
 
-    expect tour.in_the_road() == stopped
+  expect tour.in_the_road() == in_the_road
+  moving
+}
+
+test "those in the road are those whom the scenes show stopped or too slow on red" (seed: u32) {
+  var last_green = Map<Size, Int>()
+  play_at_random(seed, (setting, before, tour) => {
+    if before.time == 0 { last_green.clear() }
+    _ = setting.check_road(before, tour, edit last_green)
   })
+}
+
+test "in a thousand towns with slow guests and a guide who often creeps, many are too slow" {
+  var too_slow = 0
+  for seed in 0..1000 {
+    var rng = random.new(seed)
+    var setting = invent_setting(edit rng)
+    for edit guest in setting.guests { guest.pace = 20 + rng.below(60) }
+
+    var tour = setting.begin(), last_green = Map<Size, Int>()
+    for _ in 0..20 {
+      creeps = rng.chance(0.5)
+      choice = if creeps { Choice.walk(1 + rng.below(60)) } else { invent_choice(edit rng, true) }
+      for _ in 0..=rng.below(6) {
+        before = tour.scene()
+        _ = tour.step(choice)
+        too_slow += setting.check_road(before, tour, edit last_green)
+      }
+    }
+  }
+
+  expect too_slow > 100
 }
 
 test "a call is just a wait to everyone who isn't lost, browsing or on a crossing" (seed: u32) {
