@@ -13,7 +13,7 @@ The ticket "Call guests out of the road" sends everyone who hears the call to th
 5. Nobody steps onto a crossing against a red light, from either curb.
 6. No guest goes backward along the route, outruns their own pace for the ground they're on or walks past where the guide was as the second began, and no guest overtakes another in single file.
 7. The same choices always give the same tour, and a choice that's refused changes nothing.
-8. `in_the_road()` has exactly the guests who are stopped in the road on red.
+8. `in_the_road()` has exactly the guests who are stopped or too slow between the curbs on red.
 9. Cutting a level stretch or stairs into pieces, with the windows, corner and junction left where they were, changes nothing in a tour but the stretches' numbers.
 10. The sample's careful trainee gets to the end, however large the group.
 11. A lost guest gets back only by hearing a call and walking to the junction that they left by.
@@ -37,7 +37,7 @@ The ticket "Call guests out of the road" sends everyone who hears the call to th
 - A guest waits behind a shopper who's the only person in sight, even in a wide street. So one shopper can get everyone behind them lost.
 - Even a patient guide can lose guests where a junction's view is shorter than the group. With a `sight` of 80 cm or less beyond one, no guide gets anyone through.
 - Guests step onto a green crossing even if there's no room on the far side, so a guide who stops just past one leaves them in the road until they're called out of it.
-- A guest is in the road while standing or browsing strictly between the curbs of a crossing that the scene shows as red. One who's still walking across, or is exactly at either curb, isn't.
+- A guest who's exactly at either curb is never in the road. One who's still on a crossing from an earlier red is only measured against the present one.
 - The sample's debrief names each guest who was ever in the road, in list order, with the first such time. It gives each wrong turn, and the second in which the guest got back, if they did.
 - A guest at a curb is `at_red_light` whenever it's red, even if they've no room to go on. So a group that has closed up may never all be `standing` at once.
 - A guest stops at every window of wares that tempt them, even with nobody in sight, unless they're being called out of the road. Of several windows in one place, only the most tempting counts.

@@ -32,7 +32,7 @@ Units are centimeters, seconds and decibels. Stretches, guests, stories and pass
 | `step(choice)` | Plays one second, and says what came of it |
 | `head_count()` | The guests whom the guide can see, behind or ahead |
 | `stragglers(allowed)` | The guests who are further behind than that, and what they're doing |
-| `in_the_road()` | The guests who are standing or browsing between the curbs of a crossing that's red |
+| `in_the_road()` | The guests who are stopped or too slow between the curbs of a crossing that's red |
 | `wrong_turns()` | Every wrong turn so far: who, at which junction, when, and when they got back |
 | `heard()` | For each story and guest, the seconds heard of each passage |
 | `scene()` | Everyone's place, how far down a side street they are, whom each guest follows and which lights are red, for drawing |
@@ -46,6 +46,7 @@ Units are centimeters, seconds and decibels. Stretches, guests, stories and pass
 - **Queueing.** A stretch fits `abreast` people side by side. Where that's one, nobody overtakes, except to pass someone at a window.
 - **Hearing.** A voice is measured at a meter, and fades by 6 dB each time the distance doubles. It has to match the loudest stretch between speaker and listener, plus the listener's `hearing_loss`. Each second of a passage is heard or missed by itself, so telling it again fills in the gaps.
 - **Calling.** `Call(voice)` reaches each guest who's within earshot as its second begins. For a lost guest, that's the distance to their junction plus how far down they are, with the noise as if they stood at the junction. A shopper who hears it stops browsing. A lost guest who hears it walks back to the junction, and turns wrong again if they see nobody to follow there.
+- **In the road.** A guest who's strictly between the curbs on red is in the road if they're standing or browsing, or are too slow: less than 50 cm past the near curb for each second that the light has been red. If their pace for level ground is under 50, that takes the place of 50. The near curb is the one nearer the route's start, and a light has been red for 0 seconds when it's first shown red. How fast they're walking now doesn't matter, and nor does a call.
 - **Out of the road.** A guest who hears a call while strictly between the curbs makes for that crossing's far curb, whatever the light shows, and even if they're ahead of the guide. They go at their pace for level ground from that second on, with no second call. They keep no distance and stop at no window, and any number may bunch up at the curb, where the usual rules apply again. They still don't walk past the guide, or overtake in single file, so a guide who's in the road, or a guest in single file who didn't hear, can keep them there.
 
 A large group's tail can be far behind even when it has closed up, so don't just wait for `stragglers` to be empty. The sample's `gather` also stops once nobody can come closer.
@@ -60,7 +61,7 @@ For every route, group and series of choices:
 - **Waiting.** A guest who's further along than the guide follows nobody and doesn't get lost, and stays in that place unless they're called out of the road.
 - **Head counts.** A head count has exactly the guests who aren't lost and are in the guide's sight, behind or ahead.
 - **Lights.** A light keeps its timing, and neither the guide nor a guest steps onto a crossing while it's red, from either curb.
-- **In the road.** `in_the_road()` has exactly the guests who are standing or browsing strictly between the curbs of a crossing that the scene shows as red, in the order of the guest list.
+- **In the road.** `in_the_road()` has exactly the guests who are standing, browsing or too slow strictly between the curbs of a crossing that the scene shows as red, in the order of the guest list. So nobody stays on a red crossing unreported for longer than it takes to walk all of it at 50 cm a second, or at their own pace if that's slower.
 - **Out of the road.** A guest sets off for the far curb exactly when they hear a call while strictly between the curbs. They keep making for it until they're there, stop at no window and go no further. They walk at their pace for level ground. Only the guide, or someone before them in single file, can hold them up, and they come level with that person first.
 - **The guide's pace.** The guide walks on or back at the chosen pace, or half of it rounded up on stairs, and stops short only at a red light, the first border that isn't plain or either end of the route. The guide stands still for any other choice.
 - **The guests' paces.** No guest goes backward along the route, walks past where the guide was as the second began, outruns their own pace for the ground they're on or steps over a border that isn't plain.

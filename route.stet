@@ -157,9 +157,10 @@ pub fn Route.junction_at(self, place: Place) -> Size? {
   @legs.find_where(leg => leg.stretch.ends_in_junction and leg.end == place)
 }
 
-// Whether `place` is strictly between the curbs of a crossing whose light is red.
-pub fn Route.is_in_road_on_red(self, place: Place, time: Size) -> Bool {
-  @leg_ahead(place) is some(leg) and leg.start < place and leg.is_red(time)
+// Returns the crossing whose curbs `place` is strictly between, if there is one and it's red.
+pub fn Route.red_crossing_at(self, place: Place, time: Size) -> read Leg? {
+  leg = try @leg_ahead(place)
+  if leg.start < place and leg.is_red(time) { leg } else { none }
 }
 
 // Returns the far curb of the crossing whose curbs `place` is strictly between, if there is one.

@@ -10,6 +10,9 @@ import ./sound { can_hear, is_within_earshot }
 import ./stories { Heard, Line, NoSuchPassage, Story, Telling }
 import ./turns { LostGuest, TurnLog }
 
+// The centimeters that a guest has to cover for each second of a red light, if their pace allows.
+const least_crossing_pace = 50
+
 // What the trainee does for one second. A call has the guide's voice, measured as for a speech.
 pub type Choice = walk(Pace) | wait | speak(Speech) | walk_back(Pace) | call(Decibels)
 
@@ -375,8 +378,9 @@ export fn Tour.stragglers(self, allowed: Size) -> List<Straggler> uses nothing {
   stragglers
 }
 
-// Returns the guests who are standing or browsing between the curbs of a crossing that's red now,
-// in order. Someone who's still walking across, or is exactly at a curb, isn't among them.
+// Returns the guests who are stopped or too slow strictly between the curbs of a crossing that's
+// red now, in order. Stopped is standing or browsing. Too slow is less than 50 cm past the near
+// curb for each second that it has been red, or less than the guest's own pace if that's under 50.
 export fn Tour.in_the_road(self) -> List<Size> uses nothing {
   claim result == range_list(0, @group.walkers.size).filter(guest => @is_in_the_road(guest))
 
@@ -390,15 +394,16 @@ export fn Tour.in_the_road(self) -> List<Size> uses nothing {
     }
   }
 
-  var stopped = List<Size>()
+  var in_the_road = List<Size>()
   for guest, walker in @group.walkers {
-    if walker.activity is :standing | :browsing(_)
-        and @route.is_in_road_on_red(walker.place, @time) {
-      stopped.push(guest)
+    crossing = @route.red_crossing_at(walker.place, @time) else continue
+    due = crossing.seconds_red(@time) * min(@group.guests[guest].pace, least_crossing_pace)
+    if walker.activity is :standing | :browsing(_) or walker.place - crossing.start < due {
+      in_the_road.push(guest)
     }
   }
 
-  stopped
+  in_the_road
 }
 
 spec fn Tour.is_in_the_road(self, guest: Int) -> Bool {
