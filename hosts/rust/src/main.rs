@@ -6,7 +6,7 @@ mod old_town;
 mod watched;
 
 use std::error::Error;
-use stet_tour::{Activity, Choice, Figure, LostGuest, Outcome, Speech, Tour};
+use stet_tour::{Activity, Choice, Figure, Guest, LostGuest, Outcome, Speech, Stretch, Tour};
 use watched::WatchedTour;
 
 type Result<T> = std::result::Result<T, Box<dyn Error>>;
@@ -82,15 +82,19 @@ fn has_stirred((before, after): (&Figure, &Figure)) -> bool {
 
 /// Plays the whole tour, and returns it with a log of what the trainee found at each stop.
 fn play(trainee: Trainee) -> Result<(WatchedTour, Vec<String>)> {
-    let route: Vec<_> = old_town::streets()
-        .into_iter()
-        .map(|street| street.stretch)
-        .collect();
-    let (names, guests): (Vec<_>, Vec<_>) = old_town::guests().into_iter().unzip();
+    play_with(trainee, &old_town::route(), old_town::guests())
+}
+
+fn play_with(
+    trainee: Trainee,
+    route: &[Stretch],
+    guests: Vec<(&str, Guest)>,
+) -> Result<(WatchedTour, Vec<String>)> {
+    let (names, guests): (Vec<_>, Vec<_>) = guests.into_iter().unzip();
     let stops = old_town::stops();
     let stories: Vec<_> = stops.iter().map(|stop| stop.story.clone()).collect();
 
-    let mut tour = WatchedTour::new(Tour::new(&route, &guests, &stories)?);
+    let mut tour = WatchedTour::new(Tour::new(route, &guests, &stories)?);
     let mut log = Vec::new();
     for (story, stop) in stops.iter().enumerate() {
         walk_to(&mut tour, stop.place, trainee)?;
@@ -205,7 +209,7 @@ fn main() -> Result<()> {
 mod tests {
     use super::*;
     use std::{sync::mpsc, thread, time::Duration};
-    use stet_tour::{Ground, Guest, Light, Stretch, Window};
+    use stet_tour::{Ground, Light, Window};
 
     pub fn begin(route: &[Stretch], guests: &[Guest]) -> WatchedTour {
         WatchedTour::new(Tour::new(route, guests, &[]).unwrap())
@@ -362,6 +366,52 @@ mod tests {
                 let is_closed_up = queue.windows(4).all(|four| four[0] - four[3] <= 80);
                 let is_near = from - queue.last().unwrap() <= 1000;
                 assert!(is_near || is_closed_up, "{from} {queue:?}");
+            }
+        }
+    }
+
+    #[test]
+    fn the_careful_trainee_leaves_nobody_in_the_ring_road_whatever_the_light_and_the_group() {
+        for copies in [1, 2, 5] {
+            for offset in 0..60 {
+                let mut route = old_town::route();
+                route[1].ground = Ground::Crossing(light(15, offset));
+                let guests = vec![old_town::guests(); copies].concat();
+                let (tour, _) =
+                    in_time(move || play_with(Trainee::Careful, &route, guests).unwrap());
+
+                assert_eq!(tour.scene().unwrap().guide, 24_000);
+                assert_eq!(tour.first_in_the_road(), &[].into(), "{copies} {offset}");
+                assert_eq!(tour.wrong_turns().unwrap(), [], "{copies} {offset}");
+            }
+        }
+    }
+
+    #[test]
+    fn the_careful_trainee_brings_a_slow_guest_over_a_crossing_with_nobody_left_in_the_road() {
+        for abreast in [3, 1] {
+            for offset in 0..60 {
+                let road = Stretch {
+                    ground: Ground::Crossing(light(15, offset)),
+                    abreast,
+                    ..Stretch::with_defaults(1500)
+                };
+                let route = [
+                    Stretch::with_defaults(3000),
+                    road,
+                    Stretch::with_defaults(4000),
+                ];
+                let mut guests = vec![Guest::with_defaults(); 12];
+                guests[11].pace = 60;
+                let mut tour = begin(&route, &guests);
+                let tour = in_time(move || {
+                    walk_to(&mut tour, 8500, Trainee::Careful).unwrap();
+                    gather(&mut tour, 0).unwrap();
+                    tour
+                });
+
+                assert_eq!(places(&tour).iter().min(), Some(&8180));
+                assert_eq!(tour.first_in_the_road(), &[].into(), "{abreast} {offset}");
             }
         }
     }

@@ -83,6 +83,10 @@ pub fn streets() -> Vec<Street> {
     ]
 }
 
+pub fn route() -> Vec<Stretch> {
+    streets().into_iter().map(|street| street.stretch).collect()
+}
+
 pub fn guests() -> Vec<(&'static str, Guest)> {
     let guest = |pace, stair_pace| Guest {
         pace,
