@@ -2,6 +2,8 @@
 //! debrief.
 
 mod fetching;
+#[cfg(test)]
+mod invented_towns;
 mod old_town;
 mod watched;
 

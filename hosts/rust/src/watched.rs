@@ -10,6 +10,9 @@ use stet_tour::{Choice, Outcome, Tour};
 pub struct WatchedTour {
     tour: Tour,
     first_in_the_road: BTreeMap<usize, usize>,
+    /// Each choice so far, with the scene before it.
+    #[cfg(test)]
+    pub history: Vec<(stet_tour::Scene, Choice)>,
 }
 
 impl WatchedTour {
@@ -17,10 +20,15 @@ impl WatchedTour {
         Self {
             tour,
             first_in_the_road: BTreeMap::new(),
+            #[cfg(test)]
+            history: Vec::new(),
         }
     }
 
     pub fn step(&mut self, choice: &Choice) -> Result<Outcome> {
+        #[cfg(test)]
+        self.history.push((self.tour.scene()?, choice.clone()));
+
         let outcome = self.tour.step(choice)?;
         for guest in self.tour.in_the_road()? {
             if let Entry::Vacant(first) = self.first_in_the_road.entry(guest) {
