@@ -15,7 +15,7 @@ The ticket "Call guests out of the road" sends everyone who hears the call to th
 7. The same choices always give the same tour, and a choice that's refused changes nothing.
 8. `in_the_road()` has exactly the guests who are stopped or too slow between the curbs on red.
 9. Cutting a level stretch or stairs into pieces, with the windows, corner and junction left where they were, changes nothing in a tour but the stretches' numbers.
-10. The sample's careful trainee gets to the end, however large the group.
+10. The sample's careful trainee gets to the end, however large the group, and its waiting keeps nobody in the road unless the route leaves no choice.
 11. A lost guest gets back only by hearing a call and walking to the junction that they left by.
 12. Every wrong turn is listed once and for good, and a guest is lost exactly while their latest has no time of return.
 13. A tour with no walking back and no call goes as it did before there were those choices.
@@ -48,6 +48,7 @@ The ticket "Call guests out of the road" sends everyone who hears the call to th
 - A head count takes no time, and a lost guest isn't a straggler.
 - Only distance makes a straggler, so the tail of a closed-up group can be one: in single file the 13th guest is always over 10 m behind.
 - The sample's careful trainee waits while anyone is over 10 m behind, and walks on once waiting can bring nobody closer. If a guest is at a red light, it waits for green to find that out.
-- The sample's third trainee walks like the hasty one. If a head count before a story is short, it walks back to each missing guest, calls those who are lost or browsing, and leads the group to the stop again, waiting for stragglers. If the count is still short it tries once more, closing the group up after every step, and then begins without whoever is missing.
+- On their way, the careful and the third trainee only wait where everyone who isn't lost could close up behind them clear of the last crossing. If a `sight` from that crossing on is under 160 cm, they allow room for single file. They gather the group at a stop wherever it is.
+- The sample's third trainee walks like the hasty one. If a head count before a story is short, it walks back to each missing guest, calls those who are lost or browsing, and leads the group to the stop again, waiting for stragglers. If the count is still short it tries once more, closing the group up after every step where there's room, and then begins without whoever is missing.
 - Stragglers who are equally far behind, and guests who got lost in the same second, are reported in the order of the guest list.
 - A route is refused if it's empty, is longer than 40,000 km or has a window past the end of its stretch. A passage, a light's phase and a stay at a window each last from a second to a day.

@@ -51,6 +51,11 @@ Units are centimeters, seconds and decibels. Stretches, guests, stories and pass
 
 A large group's tail can be far behind even when it has closed up, so don't just wait for `stragglers` to be empty. The sample's `gather` also stops once nobody can come closer.
 
+Don't wait for stragglers between the curbs either, or so soon after a crossing that the group backs up into the road. The sample's careful and third trainees walk on until `has_room_to_wait` says that the whole group would fit. That has limits:
+- **Some routes leave no choice.** At a stop just past a curb, or a red light straight after another crossing, the group still backs up into the road. A narrow lane, a shopper or a slow guest can hold others there too, wherever the guide is.
+- **Walking on can lose a guest** who's at a junction and can't see as far as the first place with room.
+- **The third trainee can leave guests in the road by walking back past them,** and they stay there until it returns.
+
 NOTES.md has the smaller rules.
 
 ## What's proved
@@ -79,7 +84,7 @@ The compiler also checks that no call uses a clock, chance or anything else outs
 ## What's only tested
 The proofs take three things as given, which are only tested: how far a voice carries for each decibel (all 195 values are tried), the 80 cm gap, and the meter within which one sees around a corner.
 
-The proofs don't say that a guest passes someone where there's room, or someone at a window, nor that they wait where a street wider than single file is full. Those are tested against a plain version on invented towns. Also only tested are which reason a refusal gives, and the Rust game, whose careful trainee is tested to arrive with groups of up to 100. Its third trainee is tested in the old town and on a few small routes. That one gives up after two trips, so it may begin without a guest who can't hear its call, or the tail of a queue that's longer than the view.
+The proofs don't say that a guest passes someone where there's room, or someone at a window, nor that they wait where a street wider than single file is full. Those are tested against a plain version on invented towns. Also only tested are which reason a refusal gives, and the Rust game, whose careful trainee is tested to arrive with groups of up to 100, and to leave nobody in the old town's road with any light offset and 8, 16 or 40 guests. In invented towns, neither it nor the third trainee waits on its way where the group would close up into the road. The third is also tested in the old town and on a few small routes. It gives up after two trips, so it may begin without a guest who can't hear its call, one whom it could only keep by waiting in the road, or the tail of a queue that's longer than the view.
 
 These are only tested too:
 - A guest who gets back from a side street goes behind those who were waiting.

@@ -127,21 +127,39 @@ mod tests {
         assert!(turns.iter().all(|lost| lost.got_back.is_some()));
     }
 
+    fn fetch_over_crossing(light: Light, sight: i64, dawdle: usize) -> WatchedTour {
+        let route = fork(Ground::Crossing(light), sight);
+        hurry_and_fetch(&route, &[guest(20), guest(30), guest(70)], dawdle)
+    }
+
     #[test]
     fn everyone_is_fetched_whatever_the_light_and_wherever_they_have_got_to() {
-        for (green, red) in [(1, 1), (1, 5), (20, 40)] {
-            for sight in [500, 1500] {
-                for dawdle in 0..60 {
-                    let light = Light::with_defaults(green, red);
-                    let route = fork(Ground::Crossing(light), sight);
-                    let tour = hurry_and_fetch(&route, &[guest(20), guest(30), guest(70)], dawdle);
-                    assert_eq!(
-                        tour.head_count().unwrap(),
-                        [0, 1, 2],
-                        "{green} {red} {sight} {dawdle}"
-                    );
-                }
+        for (green, red, sight) in [
+            (1, 1, 500),
+            (1, 1, 1500),
+            (1, 5, 1500),
+            (20, 40, 500),
+            (20, 40, 1500),
+        ] {
+            for dawdle in 0..60 {
+                let tour = fetch_over_crossing(Light::with_defaults(green, red), sight, dawdle);
+                assert_eq!(
+                    tour.head_count().unwrap(),
+                    [0, 1, 2],
+                    "{green} {red} {sight} {dawdle}"
+                );
             }
+        }
+    }
+
+    /// The light holds the guests at the junction, from which they can only see halfway across.
+    #[test]
+    fn guests_who_could_only_be_kept_by_waiting_in_the_road_are_given_up() {
+        for dawdle in 0..60 {
+            let tour = fetch_over_crossing(Light::with_defaults(1, 5), 500, dawdle);
+            let guests = tour.scene().unwrap().guests;
+            assert!(guests.iter().all(|guest| guest.off_route > 0), "{dawdle}");
+            assert!(tour.first_in_the_road().is_empty(), "{dawdle}");
         }
     }
 

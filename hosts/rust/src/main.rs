@@ -5,10 +5,12 @@ mod fetching;
 #[cfg(test)]
 mod invented_towns;
 mod old_town;
+mod room;
 mod watched;
 
+use room::has_room_to_wait;
 use std::error::Error;
-use stet_tour::{Activity, Choice, Figure, Guest, LostGuest, Outcome, Speech, Stretch, Tour};
+use stet_tour::{Activity, Choice, Figure, Guest, LostGuest, Outcome, Speech, Stretch};
 use watched::WatchedTour;
 
 type Result<T> = std::result::Result<T, Box<dyn Error>>;
@@ -23,7 +25,8 @@ const CAREFUL_PACE: i64 = 110;
 enum Trainee {
     /// Strides ahead, and starts talking on arrival.
     Hasty,
-    /// Waits for stragglers while that helps, and lets the group gather before a story.
+    /// Waits for stragglers while that helps, once the group has room to stand clear of the road.
+    /// Lets the group gather before a story.
     Careful,
     /// Strides ahead too, but counts heads before a story, and goes back for anyone who's missing.
     Fetching,
@@ -36,15 +39,19 @@ fn walk_to(tour: &mut WatchedTour, place: i64, trainee: Trainee) -> Result<()> {
     }
 }
 
-/// Walks on to `place`. If guests are only `allowed` so far behind, it gathers them before each step.
+/// Walks on to `place`. If guests are only `allowed` so far behind, it gathers them before each step,
+/// except where that would leave anyone standing on a crossing.
 fn lead_to(tour: &mut WatchedTour, place: i64, pace: i64, allowed: Option<usize>) -> Result<()> {
     loop {
-        let left = place - tour.scene()?.guide;
+        let scene = tour.scene()?;
+        let left = place - scene.guide;
         if left == 0 {
             return Ok(());
         }
         if let Some(allowed) = allowed {
-            gather(tour, allowed)?;
+            if has_room_to_wait(tour.route(), &scene) {
+                gather(tour, allowed)?;
+            }
         }
         // A trainee who gathered the group again between tries could miss every green.
         while tour.step(&Choice::Walk(left.min(pace)))? == Outcome::HeldAtLight {}
@@ -96,7 +103,7 @@ fn play_with(
     let stops = old_town::stops();
     let stories: Vec<_> = stops.iter().map(|stop| stop.story.clone()).collect();
 
-    let mut tour = WatchedTour::new(Tour::new(route, &guests, &stories)?);
+    let mut tour = WatchedTour::new(route, &guests, &stories)?;
     let mut log = Vec::new();
     for (story, stop) in stops.iter().enumerate() {
         walk_to(&mut tour, stop.place, trainee)?;
@@ -211,10 +218,10 @@ fn main() -> Result<()> {
 mod tests {
     use super::*;
     use std::{sync::mpsc, thread, time::Duration};
-    use stet_tour::{Ground, Light, Window};
+    use stet_tour::{Ground, Light, Tour, Window};
 
     pub fn begin(route: &[Stretch], guests: &[Guest]) -> WatchedTour {
-        WatchedTour::new(Tour::new(route, guests, &[]).unwrap())
+        WatchedTour::new(route, guests, &[]).unwrap()
     }
 
     /// Fails the test if `work` seems to go on forever.
