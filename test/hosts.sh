@@ -4,3 +4,4 @@ set -e
 
 stet build --lib rust tour.stet -o dist/rust
 cargo test --offline --quiet --manifest-path hosts/rust/Cargo.toml
+cargo test --offline --quiet --manifest-path hosts/rust/Cargo.toml --release --test speed
