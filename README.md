@@ -77,6 +77,7 @@ For every route, group and series of choices:
 - **Wrong turns.** `wrong_turns()` has every wrong turn once and for good, earliest first, with the junction, the second and any second of return. A guest is lost exactly while their latest has no time of return.
 - **Stragglers.** `stragglers()` has each guest who's too far behind and not lost once, furthest back first, with their distance and activity.
 - **The scene.** `scene()` has the time, every red light, and everyone's place, distance down a side street and activity. It says that a guest follows nobody if they're lost or ahead of the guide, or else the guide if in sight, or else the furthest guest ahead who is. An activity, and the outcome of a step, say what really happened.
+- **The work of a reading.** The steps that `heard()` takes are limited by the numbers of guests, stories and passages, however long the passages are. That counts a lookup in a hash table as a fixed amount of work, and the time itself is only tested.
 - **Refusals.** A route is refused exactly when it's empty, is too long or has a window past the end of its stretch. Of the choices whose numbers are in range, only speaking a passage that doesn't exist is refused, and that changes nothing.
 
 The compiler also checks that no call uses a clock, chance or anything else outside the tour, so the same choices give the same tour.
@@ -98,4 +99,4 @@ A guide who gathers the group after every meter is tested to reach the end, and 
 
 The proofs stop at the Stet code, and don't cover how values are passed to and from Rust. Numbers from Rust are checked against their ranges on every call.
 
-A step takes time in proportion to guests × (guests + stretches), and memory grows with the seconds that each guest has heard and the wrong turns that they've taken. Three hours with 200 guests and 500 stretches, half of it talk, took about 3 seconds and 150 MB. Three hours of calling them back, with half a million wrong turns, took about 3 seconds, and three hours of calling them over one single-file crossing took about 2.5.
+A step takes time in proportion to guests × (guests + stretches), and memory grows with the seconds that each guest has heard and the wrong turns that they've taken. Three hours with 200 guests and 500 stretches, half of it talk, took about 3 seconds and 150 MB, and a reading of `heard()` for its 30 stories took about 0.25 ms. Three hours of calling them back, with half a million wrong turns, took about 3 seconds, and three hours of calling them over one single-file crossing took about 2.5.

@@ -31,12 +31,23 @@ pub type Telling {
   pub readonly unfinished: Line? = none,
   // Each guest, with each line that they've heard. It's a set, so a repeat doesn't count twice.
   pub readonly heard: Set<(Size, Line)> = Set(),
+  // How many of those lines there are for each guest, story and passage, if there are any.
+  counts: Map<(Size, Size, Size), Size> = Map(),
 }
   // Nobody is told, or credited with, a second that isn't in a story.
   claim if @unfinished is some(line) { is_in(@stories, line) }
   claim every guest: Size, line: Line {
     if @heard.has((guest, line)) { is_in(@stories, line) }
   }
+  claim every guest: Size, story: Size, passage: Size { @is_counted(guest, story, passage) }
+
+// The count that's kept is never out of date.
+spec fn Telling.is_counted(self, guest: Size, story: Size, passage: Size) -> Bool {
+  if @stories.get(story) is some(told) and told.passages.get(passage) is some(length) {
+    (@counts.get((guest, story, passage)) else 0)
+      == lines_heard(@heard, guest, story, passage, length)
+  }
+}
 
 pub spec fn is_in(stories: [Story], line: Line) -> Bool {
   stories.get(line.story) is some(story)
@@ -100,10 +111,30 @@ pub fn Telling.say(edit self, story: Size, passage: Size, audience: [Size]) fail
 
   length = @stories[story].passages[passage]
   line = @next_line(story, passage)
-  for guest in audience { @heard.add((guest, line)) }
+  for guest in audience { @credit(guest, line) }
 
   second = line.second + 1
   @unfinished = if second < length { Line { story, passage, second } } else { none }
+}
+
+// Notes that a guest has heard a line, and counts it unless they'd heard it before.
+fn Telling.credit(edit self, guest: Size, line: Line) {
+  proved require is_in(@stories, line)
+  claim every other: Size, said: Line {
+    @heard.has((other, said)) == ((old @heard).has((other, said)) or (other, said) == (guest, line))
+  }
+
+  spec before = self
+  if not @heard.add((guest, line)) { return }
+  prove every other: Size, story: Size, passage: Size, length: Seconds {
+    lines_heard(@heard, other, story, passage, length)
+      == lines_heard(before.heard, other, story, passage, length)
+        + Int((other, story, passage) == (guest, line.story, line.passage) and line.second < length)
+  } by {
+    one_more_line(before.heard, @heard, guest, line, other, story, passage, length)
+  }
+
+  @counts.get_or_insert((guest, line.story, line.passage), 0) += 1
 }
 
 pub fn Telling.break_off(edit self) { @unfinished = none }
@@ -114,8 +145,7 @@ pub fn Telling.heard_by(self, guest: Size, story: Size) -> Heard {
   claim cost.steps() <= 10 * (@stories[story].passages.size + 1)
 
   lengths = @stories[story].passages
-  passages =
-    List.filled_by(lengths.size, passage => @seconds_heard(guest, story, passage, lengths[passage]))
+  passages = List.filled_by(lengths.size, passage => @counts.get((guest, story, passage)) else 0)
   Heard { passages, seconds: total(passages), length: total(lengths) }
 }
 
@@ -130,19 +160,6 @@ fn total(spans: [Int]) -> Int {
   sum
 }
 
-fn Telling.seconds_heard(self, guest: Size, story: Size, passage: Size, length: Seconds) -> Size {
-  claim result == @lines_heard(guest, story, passage, length) and result <= length
-
-  var count: Size = 0
-  for second in 0..length {
-    invariant count == @lines_heard(guest, story, passage, second) and count <= second
-
-    if @heard.has((guest, Line { story, passage, second })) { count += 1 }
-  }
-
-  count
-}
-
 // The tally counts each line of the story that the guest has heard, once.
 pub spec fn Telling.is_tally(self, guest: Size, story: Size, tally: Heard) -> Bool {
   lengths = @stories[story].passages
@@ -150,10 +167,38 @@ pub spec fn Telling.is_tally(self, guest: Size, story: Size, tally: Heard) -> Bo
     and tally.seconds == tally.passages.sum()
     and tally.length == lengths.sum()
     and every passage, length in lengths {
-      tally.passages[passage] == @lines_heard(guest, story, passage, length)
+      tally.passages[passage] == lines_heard(@heard, guest, story, passage, length)
     }
 }
 
-spec fn Telling.lines_heard(self, guest: Size, story: Size, passage: Size, length: Int) -> Int {
-  range_list(0, length).count(second => @heard.has((guest, Line { story, passage, second })))
+spec fn lines_heard(
+  heard: Set<(Size, Line)>,
+  guest: Size,
+  story: Size,
+  passage: Size,
+  length: Int,
+) -> Int {
+  range_list(0, length).count(second => heard.has((guest, Line { story, passage, second })))
+}
+
+// A line that's new to a guest adds one to what they've heard of its passage, and to nothing else.
+proof fn one_more_line(
+  before: Set<(Size, Line)>,
+  after: Set<(Size, Line)>,
+  guest: Size,
+  line: Line,
+  other: Size,
+  story: Size,
+  passage: Size,
+  length: Size,
+) {
+  require not before.has((guest, line))
+  require every key: (Size, Line) { after.has(key) == (before.has(key) or key == (guest, line)) }
+  claim lines_heard(after, other, story, passage, length)
+    == lines_heard(before, other, story, passage, length)
+      + Int((other, story, passage) == (guest, line.story, line.passage) and line.second < length)
+
+  if length > 0 {
+    one_more_line(before, after, guest, line, other, story, passage, length - 1)
+  }
 }
