@@ -46,6 +46,7 @@ Units are centimeters, seconds and decibels. Stretches, guests, stories and pass
 - **Queueing.** A stretch fits `abreast` people side by side. Where that's one, nobody overtakes, except to pass someone at a window.
 - **Hearing.** A voice is measured at a meter, and fades by 6 dB each time the distance doubles. It has to match the loudest stretch between speaker and listener, plus the listener's `hearing_loss`. Each second of a passage is heard or missed by itself, so telling it again fills in the gaps.
 - **Calling.** `Call(voice)` reaches each guest who's within earshot as its second begins. For a lost guest, that's the distance to their junction plus how far down they are, with the noise as if they stood at the junction. A shopper who hears it stops browsing. A lost guest who hears it walks back to the junction, and turns wrong again if they see nobody to follow there.
+- **How loud to call.** A shout is about 80 dB, and the top of one's voice is 90. To reach a guest who's 10 m down a side street, even a call from the junction has to be 20 dB over the junction's noise plus the guest's hearing loss. A junction is as noisy as the louder of its two stretches. Beside traffic of 70 dB that takes 90, or 96 for a loss of 6 dB. The sample's third trainee calls at 90, so there are guests whom it can't fetch.
 - **In the road.** A guest who's strictly between the curbs on red is in the road if they're standing or browsing, or are too slow: less than 50 cm past the near curb for each second that the light has been red. If their pace for level ground is under 50, that takes the place of 50. The near curb is the one nearer the route's start, and a light has been red for 0 seconds when it's first shown red. How fast they're walking now doesn't matter, and nor does a call.
 - **Out of the road.** A guest who hears a call while strictly between the curbs makes for that crossing's far curb, whatever the light shows, and even if they're ahead of the guide. They go at their pace for level ground from that second on, with no second call. They keep no distance and stop at no window, and any number may bunch up at the curb, where the usual rules apply again. They still don't walk past the guide, or overtake in single file, so a guide who's in the road, or a guest in single file who didn't hear, can keep them there.
 

@@ -14,7 +14,9 @@ import ./turns { LostGuest, TurnLog }
 // The centimeters that a guest has to cover for each second of a red light, if their pace allows.
 const least_crossing_pace = 50
 
-// What the trainee does for one second. A call has the guide's voice, measured as for a speech.
+// What the trainee does for one second. A call has the guide's voice at one meter: about 80 at a
+// shout, and 90 at the top of one's voice. To reach a guest who's 10 m down a side street from its
+// junction, it has to be 20 dB over the junction's noise plus the guest's hearing loss.
 pub type Choice = walk(Pace) | wait | speak(Speech) | walk_back(Pace) | call(Decibels)
 
 // The next second of a passage, which the guide stands still to tell. Any other choice breaks the

@@ -665,9 +665,9 @@ test "a shopper who's ahead of the guide finishes browsing, and then waits" {
 fn Tour.off_route(self) -> List<Int> { @scene().guests.map(guest => Int(guest.off_route)) }
 
 // The guide has hurried to 2000, around a corner that hides them from the junction at 1000.
-fn hurried_tour(guests: [Guest]) -> Tour {
+fn hurried_tour(guests: [Guest], noise: Decibels = 55) -> Tour {
   stretches = [
-    Stretch { length: 1000, ends_in_junction: true },
+    Stretch { length: 1000, noise, ends_in_junction: true },
     Stretch { length: 500, ends_in_corner: true },
     Stretch { length: 2000 },
   ]
@@ -751,6 +751,23 @@ test "a lost guest who hears one call walks back to the junction, and is counted
   tour.wait_until(43)
   expect tour.places() == [1000] and tour.off_route() == [0] and tour.activities() == [:standing]
   expect tour.head_count() == [0] and tour.wrong_turns() == [lost_at(0, 0, 11, got_back: 42)]
+}
+
+test "a call from the junction has to be 20 dB over its noise plus the guest's hearing loss" {
+  // The street beyond the junction has 55 dB, and the louder of the two counts.
+  for (noise, hearing_loss, enough) in [(70, 6, 96), (70, 0, 90), (45, 12, 87)] {
+    for voice in [enough, enough - 1] {
+      var tour = hurried_tour([Guest { pace: 100, hearing_loss }], noise)
+      tour.wait_until(30)
+      tour.keep_on(:walk_back(500), 2)
+      expect tour.scene().guide == 1000
+
+      tour.keep_on(:call(voice), 1)
+      tour.wait_until(60)
+      got_back: Size? = if voice == enough { 41 } else { none }
+      expect tour.wrong_turns() == [lost_at(0, 0, 11, got_back)]
+    }
+  }
 }
 
 test "a guest who's called back from afar and sees nobody turns wrong again" {
