@@ -1,9 +1,7 @@
 # Notes
 
 ## Open questions
-The ticket "Call guests out of the road" sends everyone who hears the call to the far curb. It doesn't name rule 6, so where the two clash, rule 6 is kept. Should either of these give way?
-- **May a guest who's called out of the road walk past the guide?** For now, no. If the guide is in the road too, those behind come level with the guide, and stay in the road until the guide moves.
-- **May they overtake on a single-file crossing?** For now, no. They come level with a slower guest, or one who didn't hear, and so may stay in the road with them.
+- **May a trainee wait in the road when walking on would lose a guest?** For now, no, since the owner's ticket says never. It comes up where a red light holds guests at a junction from which they can't see across the road. The third trainee then gives them up, and the careful one loses them.
 
 ## Rules that must always hold
 1. A guest hears a passage only while within earshot, given the street noise, whether they're behind the guide or ahead.
@@ -32,6 +30,8 @@ The ticket "Call guests out of the road" sends everyone who hears the call to th
 - A guest who sees nobody to follow at a junction always turns wrong, unless they're ahead of the guide, so luck never hides a trainee's mistake. That goes for one who has just got back too.
 - A lost guest walks down the side street, and back up it, wherever the guide is. A guest who's called back to a junction ahead of the guide waits there.
 - A call only affects those who are browsing, lost or strictly between the curbs as its second begins. It doesn't keep a guest elsewhere from stopping at a window in that second, or anyone from turning wrong, and one who turns wrong in that second needs another call.
+- A guest who's called out of the road doesn't walk past the guide. If the guide is in the road too, those behind come level, and stay there until the guide moves.
+- A guest who's called out of the road doesn't overtake in single file. They come level with a slower guest, or one who didn't hear, and so may stay in the road with them.
 - A guest who's called out of the road and is held up by the guide, or by someone in single file, is `standing`. They go on to the curb as soon as they can, with no second call.
 - A guest who gets back is `standing` at the end of that second, even at a red light. They join the queue behind anyone who's waiting in that place, and a window there doesn't stop them again.
 - A guest waits behind a shopper who's the only person in sight, even in a wide street. So one shopper can get everyone behind them lost.
