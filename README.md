@@ -78,7 +78,6 @@ For every route, group and series of choices:
 - **Wrong turns.** `wrong_turns()` has every wrong turn once and for good, earliest first, with the junction, the second and any second of return. A guest is lost exactly while their latest has no time of return.
 - **Stragglers.** `stragglers()` has each guest who's too far behind and not lost once, furthest back first, with their distance and activity.
 - **The scene.** `scene()` has the time, every red light, and everyone's place, distance down a side street and activity. It says that a guest follows nobody if they're lost or ahead of the guide, or else the guide if in sight, or else the furthest guest ahead who is. An activity, and the outcome of a step, say what really happened.
-- **The work of a reading.** The steps that `heard()` takes are limited by the numbers of guests, stories and passages, however long the passages are. That counts a lookup in a hash table as a fixed amount of work, and the time itself is only tested.
 - **Refusals.** A route is refused exactly when it's empty, is too long or has a window past the end of its stretch. Of the choices whose numbers are in range, only speaking a passage that doesn't exist is refused, and that changes nothing.
 
 The compiler also checks that no call uses a clock, chance or anything else outside the tour, so the same choices give the same tour.
@@ -89,6 +88,7 @@ The proofs take three things as given, which are only tested: how far a voice ca
 The proofs don't say that a guest passes someone where there's room, or someone at a window, nor that they wait where a street wider than single file is full. Those are tested against a plain version on invented towns. Also only tested are which reason a refusal gives, and the Rust game, whose careful trainee is tested to arrive with groups of up to 100, and to leave nobody in the old town's road with any light offset and 8, 16 or 40 guests. In invented towns, neither it nor the third trainee waits on its way where the group would close up into the road. The third is also tested in the old town and on a few small routes. It gives up after two trips, so it may begin without a guest who can't hear its call, one whom it could only keep by waiting in the road, or the tail of a queue that's longer than the view.
 
 These are only tested too:
+- A reading of `heard()` takes time in proportion to guests × passages, however long the passages are.
 - A guest who gets back from a side street goes behind those who were waiting.
 - Of guests who reach one place in the same second, the one who's first in the list goes first, unless they were called there in single file.
 - A call changes nothing for guests who aren't lost, browsing or between the curbs.

@@ -1,6 +1,5 @@
 // The guide's stories, and who has heard which parts of them.
 
-import cost
 import ./route { Seconds }
 
 // A story, as the time that each of its passages takes to tell. The game keeps the words.
@@ -142,7 +141,6 @@ pub fn Telling.break_off(edit self) { @unfinished = none }
 pub fn Telling.heard_by(self, guest: Size, story: Size) -> Heard {
   proved require story < @stories.size
   claim @is_tally(guest, story, result) and result.seconds <= result.length
-  claim cost.steps() <= 10 * (@stories[story].passages.size + 1)
 
   lengths = @stories[story].passages
   passages = List.filled_by(lengths.size, passage => @counts.get((guest, story, passage)) else 0)

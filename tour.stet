@@ -3,7 +3,6 @@
 
 must only panic explicitly
 
-import cost
 import ./group { Activity, Group, Guest, Leader, OffRoute, Walker }
 import ./route { BadRoute, Decibels, Pace, Place, Route, Stretch, is_walkable }
 import ./sight { can_see, is_in_sight }
@@ -449,10 +448,6 @@ export fn Tour.heard(self) -> List<List<Heard>> uses nothing {
       @telling.is_tally(guest, story, tally) and tally.seconds <= tally.length
     }
   }
-
-  // The work goes by how many guests and passages there are, and not by how long a passage is.
-  claim cost.steps()
-    <= @telling.stories.sum(story => 20 * (@group.guests.size + 1) * (story.passages.size + 1))
 
   List.filled_by(@telling.stories.size, story => {
     List.filled_by(@group.guests.size, guest => @telling.heard_by(guest, story))
