@@ -1,8 +1,5 @@
 # Notes
 
-## Open questions
-- **May a trainee wait in the road when walking on would lose a guest?** For now, no, since the owner's ticket says never. It comes up where a red light holds guests at a junction from which they can't see across the road. The third trainee then gives them up, and the careful one loses them.
-
 ## Rules that must always hold
 1. A guest hears a passage only while within earshot, given the street noise, whether they're behind the guide or ahead.
 2. Nobody hears more of a story than there is, however often it's repeated.
@@ -16,9 +13,7 @@
 10. The sample's careful trainee gets to the end, however large the group, and its waiting keeps nobody in the road unless the route leaves no choice.
 11. A lost guest gets back only by hearing a call and walking to the junction that they left by.
 12. Every wrong turn is listed once and for good, and a guest is lost exactly while their latest has no time of return.
-13. A tour with no walking back and no call goes as it did before there were those choices.
-14. Only a guest who hears a call between the curbs sets off out of the road, and it takes them no further than that crossing's far curb.
-15. A tour in which nobody hears a call between the curbs goes as it did before a call had that effect.
+13. Only a guest who hears a call between the curbs sets off out of the road, and it takes them no further than that crossing's far curb.
 
 ## Other rules
 - Everyone begins together at the start of the route. Of guests who are level in a queue, the one who has waited there longest goes first, and of those who came in the same second, the one who's first in the list. But guests who are called out of the road in single file keep the order that they had.
@@ -49,6 +44,7 @@
 - Only distance makes a straggler, so the tail of a closed-up group can be one: in single file the 13th guest is always over 10 m behind.
 - The sample's careful trainee waits while anyone is over 10 m behind, and walks on once waiting can bring nobody closer. If a guest is at a red light, it waits for green to find that out.
 - On their way, the careful and the third trainee only wait where everyone who isn't lost could close up behind them clear of the last crossing. If a `sight` from that crossing on is under 160 cm, they allow room for single file. They gather the group at a stop wherever it is.
+- A trainee doesn't wait in the road, even when walking on loses a guest.
 - The sample's third trainee walks like the hasty one. If a head count before a story is short, it walks back to each missing guest, calls those who are lost or browsing, and leads the group to the stop again, waiting for stragglers. If the count is still short it tries once more, closing the group up after every step where there's room, and then begins without whoever is missing.
 - Stragglers who are equally far behind, and guests who got lost in the same second, are reported in the order of the guest list.
 - A route is refused if it's empty, is longer than 40,000 km or has a window past the end of its stretch. A passage, a light's phase and a stay at a window each last from a second to a day.
