@@ -1036,3 +1036,90 @@ test "a guest who's called out of the road passes a shopper who didn't hear, eve
   tour.keep_on(:wait, 5)
   expect tour.places() == [2000, 1900]
 }
+
+test "a guest who's still on a crossing from an earlier red is measured against the present one" {
+  street = Stretch { length: 1000 }
+  road = Stretch { length: 3000, ground: :crossing(Light { green: 10, red: 20 }) }
+  var tour = silent_tour([street, road, street], [Guest {}])
+  tour.keep_on(:walk(500), 2)
+  for (time, place, is_in_the_road) in [(29, 1700, true), (40, 2030, false), (59, 2600, false)] {
+    tour.keep_on(:walk(30), time - tour.scene().time)
+    expect tour.scene().red_lights == [1]
+    expect tour.places() == [place] and tour.activities() == [:walking]
+    expect tour.in_the_road() == if is_in_the_road { [0] } else { [] }
+  }
+}
+
+test "a guest who gets back to a red light is standing for a second before they show it" {
+  stretches = [
+    Stretch { length: 1000, ends_in_junction: true },
+    Stretch { length: 1000, sight: 500, ground: :crossing(Light { green: 5, red: 55 }) },
+    Stretch { length: 1000 },
+  ]
+
+  var tour = silent_tour(stretches, [Guest { pace: 100 }])
+  tour.keep_on(:walk(500), 4)
+  tour.wait_until(60)
+  tour.keep_on(:walk_back(500), 2)
+  expect tour.scene().guide == 1000
+
+  tour.wait_until(70)
+  tour.keep_on(:call(75), 1)
+  tour.wait_until(80)
+  expect tour.wrong_turns() == [lost_at(0, 0, 11, got_back: 79)]
+  expect tour.scene().red_lights == [1] and tour.activities() == [:standing]
+
+  tour.wait_until(81)
+  expect tour.activities() == [:at_red_light]
+}
+
+test "a story with no passages can't be told, and has no seconds to hear" {
+  stories = [Story { passages: [] }, Story { passages: [2] }]
+  var tour = Tour.new([Stretch { length: 1000 }], [Guest {}], stories)
+  expect tour.step(speak(0, 0)) fails NoSuchPassage { story: 0, passage: 0 }
+  expect tour.scene().time == 0
+
+  tour.keep_on(speak(1, 0), 2)
+  expect tour.heard() == [
+    [Heard { passages: [], seconds: 0, length: 0 }],
+    [Heard { passages: [2], seconds: 2, length: 2 }],
+  ]
+}
+
+test "stragglers who are equally far behind are in the order of the guest list" {
+  guests = [100, 50, 100, 50].map(pace => Guest { pace })
+  var tour = silent_tour([Stretch { length: 5000, abreast: 4 }], guests)
+  tour.keep_on(:walk(500), 5)
+  expect tour.stragglers(1000).map(straggler => (straggler.guest, straggler.behind))
+    == [(1, 2300), (3, 2300), (0, 2100), (2, 2100)]
+}
+
+test "one shopper can get everyone behind them lost, even in a wide street" {
+  windows = [Window { at: 1500, wares: "books" }]
+  stretches = [
+    Stretch { length: 2000, sight: 1000, windows, ends_in_junction: true },
+    Stretch { length: 4000, sight: 1000 },
+  ]
+
+  for (wares, times) in [("books", [82, 87, 87, 87, 90]), ("hats", List<Int>())] {
+    var tour = silent_tour(stretches, [fond_of(wares, 60)] + List.filled(4, Guest { pace: 70 }))
+    tour.keep_on(:walk(130), 300)
+    expect tour.wrong_turns()
+      == List.filled_by(times.size, guest => lost_at(guest, 0, times[guest]))
+  }
+}
+
+test "a road that a call has cleared fills again at the next green" {
+  var tour = road_tour(List.filled(60, Guest {}))
+  tour.keep_on(:walk(500), 4)
+  tour.keep_on(:walk(100), 1)
+  tour.wait_until(30)
+  expect tour.scene().guide == 2100 and tour.in_the_road().size == 24
+
+  tour.keep_on(:call(90), 1)
+  tour.wait_until(59)
+  expect tour.in_the_road() == []
+
+  tour.wait_until(100)
+  expect tour.in_the_road().size == 27
+}

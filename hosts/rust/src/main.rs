@@ -426,6 +426,43 @@ mod tests {
     }
 
     #[test]
+    fn the_careful_trainee_loses_a_guest_in_a_crowd_rather_than_wait_in_the_road() {
+        let lost_in_the_crowd = vec![(1, 53, None)];
+        for (sight, expected) in [(1500, lost_in_the_crowd), (5000, vec![])] {
+            let route = [
+                Stretch {
+                    ends_in_junction: true,
+                    ..Stretch::with_defaults(3000)
+                },
+                Stretch {
+                    ground: Ground::Crossing(light(15, 30)),
+                    ..Stretch::with_defaults(1500)
+                },
+                Stretch {
+                    sight,
+                    ..Stretch::with_defaults(4000)
+                },
+            ];
+            let mut guests = vec![Guest::with_defaults(); 2];
+            guests[1].pace = 60;
+            let mut tour = begin(&route, &guests);
+            let tour = in_time(move || {
+                walk_to(&mut tour, 8500, Trainee::Careful).unwrap();
+                gather(&mut tour, 0).unwrap();
+                tour
+            });
+
+            let turns = tour.wrong_turns().unwrap();
+            let lost: Vec<_> = turns
+                .iter()
+                .map(|lost| (lost.guest, lost.turn.time, lost.got_back))
+                .collect();
+            assert_eq!(lost, expected);
+            assert!(tour.first_in_the_road().is_empty(), "{sight}");
+        }
+    }
+
+    #[test]
     fn the_careful_trainee_waits_no_longer_than_the_old_town_needs() {
         let (_, log) = play(Trainee::Careful).unwrap();
         let times: Vec<_> = log.iter().map(|line| &line[..4]).collect();
