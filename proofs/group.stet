@@ -1,4 +1,5 @@
-// Why calling guests out of the road keeps the rules, above all in single file.
+// Why `Group.move_guests` keeps the rules in rules/group.stet, for every guest. The spec functions
+// here only say what its helpers hand to one another, and no claim on a tour names them.
 
 part of group
 
