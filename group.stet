@@ -64,7 +64,7 @@ pub data Walker {
 pub fn Walker.is_lost(self) -> Bool { @activity is :lost(_) }
 
 // The lowest of these goes first in the queue.
-fn Walker.turn(self) -> (Int, Int, Int) { (-@place, -@waited, @file_rank) }
+fn Walker.queue_key(self) -> (Int, Int, Int) { (-@place, -@waited, @file_rank) }
 
 // Whom a guest follows. Guests are named by their positions in the list that the tour began with.
 pub type Leader = guide | guest(Size)
@@ -92,18 +92,20 @@ pub fn Group.move_guests(edit self, route: Route, call: Decibels?, time: Size) {
   claim @guide == old @guide and identical(@guests, old @guests)
   claim every index, next in @walkers { (old self).allows(route, index, next, call, time) }
   claim every index in 0..@walkers.size {
-    if (old self).is_called_over(route, index, call) { (old self).hurries(route, index, @walkers) }
+    if (old self).must_leave_road(route, index, call) {
+      (old self).leaves_road_at_pace(route, index, @walkers)
+    }
   }
 
-  claim (old self).keeps_order(route, self, call)
-  claim (old self).keeps_turns(route, self)
+  claim (old self).has_no_overtaking(route, self, call)
+  claim (old self).keeps_queue_order(route, self)
 
   spec before = self
   curbs = List.filled_by(@walkers.size, index => @curb_to_reach(route, index, call))
   moves = @moves(route, curbs, call, time)
   walkers = @kept_in_file(route, curbs, moves)
   proof steps_are_allowed(self, route, curbs, moves, walkers, call, time)
-  proof called_guests_hurry(self, route, curbs, moves, walkers, call)
+  proof road_is_left_at_pace(self, route, curbs, moves, walkers, call)
   @walkers = walkers
   proof file_is_kept(before, route, self, call, time)
 }
@@ -120,7 +122,7 @@ fn Group.moves(self, route: Route, curbs: [Place?], call: Decibels?, time: Size)
 
   blockers = @blockers(route)
   List.filled_by(@walkers.size, index => match curbs[index] {
-    some(curb) => @toward_curb(index, curb, curb)
+    some(curb) => @leave_road(index, curb, curb)
     none => @next_walker(route, index, blockers[index], call, time)
   })
 }
@@ -132,7 +134,7 @@ fn Group.kept_in_file(self, route: Route, curbs: [Place?], moves: [Walker]) -> L
 
   List.filled_by(@walkers.size, index => {
     if curbs[index] is some(curb) and route.fits_one_at(@walkers[index].place) {
-      @toward_curb_in_file(index, curb, moves)
+      @leave_road_in_file(index, curb, moves)
     } else {
       moves[index]
     }
@@ -154,9 +156,9 @@ fn Group.curb_to_reach(self, route: Route, index: Size, call: Decibels?) -> Plac
 
 // Takes a guest a second's walk toward the curb, and no further than `limit`. They keep no distance
 // from anyone, but still don't walk past the guide.
-fn Group.toward_curb(self, index: Size, curb: Place, limit: Place) -> Walker {
+fn Group.leave_road(self, index: Size, curb: Place, limit: Place) -> Walker {
   proved require index < @walkers.size
-  proved require @can_make_for(index, curb) and @walkers[index].place <= limit <= curb
+  proved require @can_leave_road(index, curb) and @walkers[index].place <= limit <= curb
   claim @is_curb_walk(index, curb, result) and result.place == @reach(index, limit)
   claim result.place == @walkers[index].place or result.file_rank == 0
 
@@ -168,7 +170,7 @@ fn Group.toward_curb(self, index: Size, curb: Place, limit: Place) -> Walker {
     return Walker { place, activity: :walking, is_leaving_road: place < curb }
   }
 
-  // A shopper only joins the queue now, and anyone else keeps their turn in it.
+  // A shopper only joins the queue now, and anyone else keeps their position in it.
   if walker.activity is :browsing(_) {
     return Walker { place, activity: :standing, is_leaving_road: true }
   }
@@ -180,10 +182,10 @@ fn Group.toward_curb(self, index: Size, curb: Place, limit: Place) -> Walker {
 
 // In single file a guest may come level with those who go before them, but doesn't pass them.
 // `moves` has where everyone would get to if they could.
-fn Group.toward_curb_in_file(self, index: Size, curb: Place, moves: [Walker]) -> Walker {
+fn Group.leave_road_in_file(self, index: Size, curb: Place, moves: [Walker]) -> Walker {
   proved require index < @walkers.size and moves.size == @walkers.size
   proved require every other, move in moves { @walkers[other].place <= move.place }
-  proved require @can_make_for(index, curb)
+  proved require @can_leave_road(index, curb)
   claim @is_curb_walk(index, curb, result) and @stays_in_file(index, curb, moves, result)
 
   walker = @walkers[index]
@@ -192,13 +194,13 @@ fn Group.toward_curb_in_file(self, index: Size, curb: Place, moves: [Walker]) ->
     invariant file_rank == range_list(0, other).count(done => @goes_before(done, index))
 
     if ahead.activity is not :lost(_) | :browsing(_)
-        and (ahead.turn(), other) < (walker.turn(), index) {
+        and (ahead.queue_key(), other) < (walker.queue_key(), index) {
       limit = min(limit, moves[other].place)
       file_rank += 1
     }
   }
 
-  next = @toward_curb(index, curb, limit)
+  next = @leave_road(index, curb, limit)
   if next.place > walker.place { Walker { ..next, file_rank } } else { next }
 }
 
@@ -246,7 +248,7 @@ fn Group.queue(self) -> List<(Size, Walker)> {
     if walker.activity is not :lost(_) | :browsing(_) { queue.push((index, walker)) }
   }
 
-  queue.sort_by(((_, walker)) => walker.turn())
+  queue.sort_by(((_, walker)) => walker.queue_key())
   queue
 }
 
@@ -326,8 +328,8 @@ fn Group.next_walker(
   guest = @guests[index]
   walker = @walkers[index]
   if walker.is_lost() {
-    is_called = walker.is_returning or @hears_call(route, index, call)
-    return if is_called {
+    heads_back = walker.is_returning or @hears_call(route, index, call)
+    return if heads_back {
       walker.up_side_street(guest.pace)
     } else {
       walker.down_side_street(guest.pace)

@@ -75,7 +75,7 @@ pub type Tour { route: Route, group: Group, telling: Telling, turns: TurnLog, ti
   claim every walker in @group.walkers {
     if walker.activity is :lost(turn) { @route.is_junction(turn.stretch, walker.place) }
   }
-  // A guest who's making for a curb is still on the crossing.
+  // A guest who's leaving the road is still on the crossing.
   claim every walker in @group.walkers {
     if walker.is_leaving_road { @route.is_between_curbs(walker.place) }
   }
@@ -177,8 +177,8 @@ export fn Tour.step(edit self, choice: Choice) -> Outcome fails NoSuchPassage us
   claim if succeeds {
     every guest, next in @group.walkers {
       before.group.is_true_activity(@route, guest, next, before.time)
-        and if before.group.is_called_over(@route, guest, called) {
-          before.group.hurries(@route, guest, @group.walkers)
+        and if before.group.must_leave_road(@route, guest, called) {
+          before.group.leaves_road_at_pace(@route, guest, @group.walkers)
         } else {
           before.group.walks_on(@route, guest, next, before.time)
         }
@@ -190,8 +190,8 @@ export fn Tour.step(edit self, choice: Choice) -> Outcome fails NoSuchPassage us
   // at just the windows that tempt them.
   claim if succeeds {
     every guest, next in @group.walkers {
-      if before.group.is_called_over(@route, guest, called) {
-        before.group.makes_for_curb(@route, guest, next)
+      if before.group.must_leave_road(@route, guest, called) {
+        before.group.leaves_road(@route, guest, next)
       } else {
         not next.is_leaving_road
           and before.group.keeps_behind_leader(@route, guest, next)
@@ -207,7 +207,7 @@ export fn Tour.step(edit self, choice: Choice) -> Outcome fails NoSuchPassage us
     next = @group.walkers[guest]
     if now.place > before.group.guide and not now.is_lost() {
       not next.is_lost()
-        and (next.place == now.place or before.group.is_called_over(@route, guest, called))
+        and (next.place == now.place or before.group.must_leave_road(@route, guest, called))
     }
   }
 
@@ -216,10 +216,10 @@ export fn Tour.step(edit self, choice: Choice) -> Outcome fails NoSuchPassage us
     not (now.place <= before.group.guide < @group.walkers[guest].place)
   }
 
-  claim before.group.keeps_order(@route, @group, called)
+  claim before.group.has_no_overtaking(@route, @group, called)
 
   // Nobody jumps the queue.
-  claim if succeeds { before.group.keeps_turns(@route, @group) }
+  claim if succeeds { before.group.keeps_queue_order(@route, @group) }
 
   claim @route.obeys_lights(before.group.guide, @group.guide, before.time)
 

@@ -630,7 +630,7 @@ test "a guide who walks back past a guest on a crossing leaves them in the road"
   }
 }
 
-test "guests who wait at the mouth of a lane show its light, and keep their turns" {
+test "guests who wait at the mouth of a lane show its light, and keep their order" {
   stretches = [
     Stretch { length: 600 },
     Stretch { length: 1000, abreast: 1, ground: :crossing(Light { green: 2, red: 20 }) },

@@ -5,8 +5,8 @@ part of group
 
 // `curb` is the far curb of this guest's crossing if they're called out of it, and otherwise none.
 spec fn Group.is_curb(self, route: Route, index: Int, curb: Place?, call: Decibels?) -> Bool {
-  end = curb else return not @is_called_over(route, index, call)
-  @is_called_over(route, index, call) and any leg in route.legs {
+  end = curb else return not @must_leave_road(route, index, call)
+  @must_leave_road(route, index, call) and any leg in route.legs {
     leg.has_between_curbs(@walkers[index].place) and leg.end == end
   }
 }
@@ -15,7 +15,7 @@ spec fn Group.are_curbs(self, route: Route, curbs: [Place?], call: Decibels?) ->
   curbs.size == @walkers.size and every index, curb in curbs { @is_curb(route, index, curb, call) }
 }
 
-spec fn Group.can_make_for(self, index: Int, curb: Int) -> Bool {
+spec fn Group.can_leave_road(self, index: Int, curb: Int) -> Bool {
   not @walkers[index].is_lost() and @walkers[index].place < curb
 }
 
@@ -25,7 +25,7 @@ spec fn Group.reach(self, index: Int, limit: Int) -> Int {
   min(min(from + @guests[index].pace, limit), if from <= @guide { @guide } else { limit })
 }
 
-// A guest who waits in the queue keeps their turn, and anyone else takes a new one.
+// A guest who waits in the queue keeps their position, and anyone else takes a new one.
 spec fn Group.counts_wait(self, index: Int, next: Walker) -> Bool {
   now = @walkers[index]
   if next.is_lost() { return next.waited <= now.waited }
@@ -51,7 +51,7 @@ spec fn Group.are_free_moves(self, curbs: [Place?], moves: [Walker]) -> Bool {
     from = @walkers[index].place
     (from == move.place or (from < move.place and move.file_rank == 0))
       and if curbs[index] is some(curb) {
-        @can_make_for(index, curb)
+        @can_leave_road(index, curb)
           and @is_curb_walk(index, curb, move)
           and move.place == @reach(index, curb)
       }
@@ -104,7 +104,7 @@ spec fn Group.are_kept_in_file(
 spec fn Group.ranks_file(self, route: Route, after: [Walker], call: Decibels?) -> Bool {
   every index, next in after {
     from = @walkers[index].place
-    if @is_called_over(route, index, call) and route.is_single_file(from) {
+    if @must_leave_road(route, index, call) and route.is_single_file(from) {
       (next.place == from or next.file_rank == @rank(index)) and every other, ahead in after {
         if @goes_before(other, index) { next.place <= ahead.place }
       }
@@ -156,7 +156,7 @@ proof fn steps_are_allowed(
 }
 
 // Whoever holds a guest up is before those in between too, so `moves` is enough to go by.
-proof fn called_guests_hurry(
+proof fn road_is_left_at_pace(
   group: Group,
   route: Route,
   curbs: [Place?],
@@ -169,7 +169,7 @@ proof fn called_guests_hurry(
 
   claim group.ranks_file(route, after, call)
   claim every index in 0..after.size {
-    if group.is_called_over(route, index, call) { group.hurries(route, index, after) }
+    if group.must_leave_road(route, index, call) { group.leaves_road_at_pace(route, index, after) }
   }
 
   prove every index, next in after { next.place <= moves[index].place }
@@ -181,8 +181,8 @@ proof fn file_is_kept(group: Group, route: Route, after: Group, call: Decibels?,
     group.allows(route, index, next, call, time) and group.counts_wait(index, next)
   }
 
-  claim group.keeps_order(route, after, call)
-  claim group.keeps_turns(route, after)
+  claim group.has_no_overtaking(route, after, call)
+  claim group.keeps_queue_order(route, after)
 
   prove every first in 0..group.walkers.size, second in 0..group.walkers.size {
     if group.goes_before(first, second) { 0 <= group.rank(first) < group.rank(second) }

@@ -4,7 +4,7 @@
 
 part of group
 
-// The rules for one guest's second. Some give way for a guest who's called out of the road.
+// The rules for one guest's second. Some give way for a guest who's leaving the road.
 pub spec fn Group.allows(
   self,
   route: Route,
@@ -18,8 +18,8 @@ pub spec fn Group.allows(
     and next.is_lost() == (next.off_route > 0)
     and @is_fair_step(route, index, next, time)
     and @is_true_activity(route, index, next, time)
-    and if @is_called_over(route, index, call) {
-      @makes_for_curb(route, index, next)
+    and if @must_leave_road(route, index, call) {
+      @leaves_road(route, index, next)
     } else {
       not next.is_leaving_road
         and @keeps_file(route, index, next)
@@ -57,7 +57,7 @@ pub spec fn Group.walks_on(self, route: Route, index: Int, next: Walker, time: S
 }
 
 // The guide, or another guest who's still on the route, is between this guest and `limit`. One
-// who's level only counts if it's their turn first, so two guests never wait for each other.
+// who's level only counts if they go first, so two guests never wait for each other.
 spec fn Group.is_someone_ahead(self, index: Int, limit: Int) -> Bool {
   @guide <= limit or any other, ahead in @walkers {
     not ahead.is_lost()
@@ -128,7 +128,7 @@ pub spec fn Walker.is_queueing(self) -> Bool {
   @activity is :standing | :walking | :on_stairs | :at_red_light
 }
 
-// The first of these guests is in the queue, and has their turn before the second.
+// The first of these guests is in the queue, and goes before the second.
 spec fn Group.goes_before(self, first: Int, second: Int) -> Bool {
   @walkers.get(first) is some(ahead)
     and @walkers.get(second) is some(behind)
@@ -154,21 +154,22 @@ pub spec fn Group.keeps_file(self, route: Route, index: Int, next: Walker) -> Bo
 }
 
 // A guest in single file is still behind everyone who was ahead of them and hadn't stepped aside.
-// One who's called out of the road may come level.
-pub spec fn Group.keeps_order(self, route: Route, after: Group, call: Decibels?) -> Bool {
+// One who's leaving the road may come level.
+pub spec fn Group.has_no_overtaking(self, route: Route, after: Group, call: Decibels?) -> Bool {
   every back, behind in @walkers {
     every front, ahead in @walkers {
       if route.is_single_file(behind.place) and ahead.is_queueing() and behind.place < ahead.place {
         lead = after.walkers[front].place - after.walkers[back].place
-        lead > 0 or (lead == 0 and @is_called_over(route, back, call))
+        lead > 0 or (lead == 0 and @must_leave_road(route, back, call))
       }
     }
   }
 }
 
-// A guest who stays in the queue keeps their turn: always in single file, and anywhere else while
-// they wait and aren't passed. So drawing level with someone is never a way to get ahead of them.
-pub spec fn Group.keeps_turns(self, route: Route, after: Group) -> Bool {
+// A guest who stays in the queue keeps their position: always in single file, and anywhere else
+// while they wait and aren't passed. So drawing level with someone is never a way to get ahead of
+// them.
+pub spec fn Group.keeps_queue_order(self, route: Route, after: Group) -> Bool {
   every back, behind in after.walkers {
     every front, ahead in after.walkers {
       from = @walkers[front].place
@@ -289,18 +290,18 @@ pub spec fn Group.is_reached_by(self, route: Route, index: Int, call: Decibels?)
     and can_hear(route, walker.place, @guide, voice, @guests[index].hearing_loss, walker.off_route)
 }
 
-// A guest is being called out of the road: they're strictly between the curbs, and hear a call now
-// or have heard one there.
-pub spec fn Group.is_called_over(self, route: Route, index: Int, call: Decibels?) -> Bool {
+// A guest has to leave the road: they're strictly between the curbs, and hear a call now or have
+// heard one there.
+pub spec fn Group.must_leave_road(self, route: Route, index: Int, call: Decibels?) -> Bool {
   walker = @walkers[index]
   not walker.is_lost()
     and route.is_between_curbs(walker.place)
     and (walker.is_leaving_road or @is_reached_by(route, index, call))
 }
 
-// A guest goes no further than the far curb, and keeps making for it until they're there. They stop
+// A guest goes no further than the far curb, and is leaving the road until they're there. They stop
 // at no window, and don't walk past the guide.
-pub spec fn Group.makes_for_curb(self, route: Route, index: Int, next: Walker) -> Bool {
+pub spec fn Group.leaves_road(self, route: Route, index: Int, next: Walker) -> Bool {
   from = @walkers[index].place
   from <= next.place <= from + @guests[index].pace
     and not (from <= @guide < next.place)
@@ -314,7 +315,7 @@ pub spec fn Group.makes_for_curb(self, route: Route, index: Int, next: Walker) -
 
 // A guest goes at their pace for level ground, and only stops short at the curb, at the guide or on
 // coming level with someone who goes before them in single file.
-pub spec fn Group.hurries(self, route: Route, index: Int, after: [Walker]) -> Bool {
+pub spec fn Group.leaves_road_at_pace(self, route: Route, index: Int, after: [Walker]) -> Bool {
   (from, to) = (@walkers[index].place, after[index].place)
   to == from + @guests[index].pace
     or (any leg in route.legs { leg.has_between_curbs(from) and leg.end == to })

@@ -498,8 +498,8 @@ fn check_side_streets(seed: u32) -> List<LostGuest> {
           expect guest.activity == :lost(turn) and guest.off_route == pace
         } else {
           expect not is_lost(guest) and guest.off_route == 0
-          is_called_over = hears and setting.far_curb(was.place) is not none
-          if was.activity is :browsing(left) and not is_called_over {
+          leaves_road = hears and setting.far_curb(was.place) is not none
+          if was.activity is :browsing(left) and not leaves_road {
             expect guest.activity
               == if hears or left == 1 { Activity.standing } else { Activity.browsing(left - 1) }
           }
