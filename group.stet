@@ -4,7 +4,7 @@
 //
 // The rules that this code has to keep are in rules/group.stet.
 
-part rules/group, proofs/group
+part group/queue, rules/group, proofs/group
 
 import ./route { Decibels, Leg, Pace, Place, Route, Seconds, Window }
 import ./sight { can_see, horizon }
@@ -49,11 +49,6 @@ pub data WrongTurn {
 pub data Walker {
   place: Place,
   activity: Activity,
-  // The seconds that they've stood in the queue at this place.
-  waited: Size = 0,
-  // How many went before them, if they came to this place when called out of the road in single
-  // file. Such guests may arrive together, and this keeps them in order.
-  file_rank: Size = 0,
   off_route: OffRoute = 0,
   // Whether a lost guest has heard a call, and is walking back up the side street.
   is_returning: Bool = false,
@@ -63,25 +58,29 @@ pub data Walker {
 
 pub fn Walker.is_lost(self) -> Bool { @activity is :lost(_) }
 
-// The lowest of these goes first in the queue.
-fn Walker.queue_key(self) -> (Int, Int, Int) { (-@place, -@waited, @file_rank) }
-
 // Whom a guest follows. Guests are named by their positions in the list that the tour began with.
 pub type Leader = guide | guest(Size)
 
 pub type Group {
   pub readonly guests: List<Guest>,
   pub readonly walkers: List<Walker>,
+  // With their places, these give the order of the queue. group/queue.stet works them out.
+  pub readonly seniorities: List<Seniority>,
   pub readonly guide: Place,
 }
-  claim @walkers.size == @guests.size
+  claim @walkers.size == @guests.size and @seniorities.size == @guests.size
   // Just those who are lost are in a side street.
   claim every walker in @walkers { walker.is_lost() == (walker.off_route > 0) }
   claim every walker in @walkers { walker.is_lost() or not walker.is_returning }
   claim every walker in @walkers { not (walker.is_lost() and walker.is_leaving_road) }
 
 pub fn Group.new(guests: [Guest]) -> Group {
-  Group { guests, walkers: guests.map(_ => Walker { place: 0, activity: :standing }), guide: 0 }
+  Group {
+    guests,
+    walkers: guests.map(_ => Walker { place: 0, activity: :standing }),
+    seniorities: guests.map(_ => Seniority {}),
+    guide: 0,
+  }
 }
 
 pub fn Group.move_guide(edit self, to: Place) { @guide = to }
@@ -101,57 +100,69 @@ pub fn Group.move_guests(edit self, route: Route, call: Decibels?, time: Size) {
   claim (old self).keeps_queue_order(route, self)
 
   spec before = self
-  curbs = List.filled_by(@walkers.size, index => @curb_to_reach(route, index, call))
-  moves = @moves(route, curbs, call, time)
-  walkers = @kept_in_file(route, curbs, moves)
-  proof steps_are_allowed(self, route, curbs, moves, walkers, call, time)
-  proof road_is_left_at_pace(self, route, curbs, moves, walkers, call)
+  queue = @queue()
+  exits = List.filled_by(@walkers.size, index => @exit(route, queue, index, call))
+  moves = @moves(route, queue, exits, call, time)
+  walkers = @kept_in_file(queue, exits, moves)
+  proof steps_are_allowed(self, route, exits, moves, walkers, call, time)
+  proof road_is_left_at_pace(self, route, exits, moves, walkers, call)
+  @update_seniorities(walkers, exits)
   @walkers = walkers
-  proof file_is_kept(before, route, self, call, time)
+  proof file_is_kept(before, route, self, exits, call, time)
 }
 
-// Returns where each guest would get to, if those who make for `curbs` could overtake.
-fn Group.moves(self, route: Route, curbs: [Place?], call: Decibels?, time: Size) -> List<Walker> {
-  proved require @guide <= route.length and @are_curbs(route, curbs, call)
-  claim @are_free_moves(curbs, result)
+// Returns where each guest would get to, if those who are leaving the road could overtake.
+fn Group.moves(
+  self,
+  route: Route,
+  queue: [Spot],
+  exits: [Exit?],
+  call: Decibels?,
+  time: Size,
+) -> List<Walker> {
+  proved require @guide <= route.length and @is_queue(queue) and @are_exits(route, exits, call)
+  claim @are_free_moves(exits, result)
   claim every index, next in result {
-    if curbs[index] is none {
-      @allows(route, index, next, call, time) and @counts_wait(index, next)
-    }
+    if exits[index] is none { @allows(route, index, next, call, time) }
   }
 
-  blockers = @blockers(route)
-  List.filled_by(@walkers.size, index => match curbs[index] {
-    some(curb) => @leave_road(index, curb, curb)
+  blockers = @blockers(route, queue)
+  List.filled_by(@walkers.size, index => match exits[index] {
+    some(exit) => @leave_road(index, exit.curb, exit.curb)
     none => @next_walker(route, index, blockers[index], call, time)
   })
 }
 
-// How far a guest can be called in single file depends on how far the others get.
-fn Group.kept_in_file(self, route: Route, curbs: [Place?], moves: [Walker]) -> List<Walker> {
-  proved require @are_free_moves(curbs, moves)
-  claim @are_kept_in_file(route, curbs, moves, result)
+// Cuts `moves` short where a guest who's leaving the road in single file would overtake.
+fn Group.kept_in_file(self, queue: [Spot], exits: [Exit?], moves: [Walker]) -> List<Walker> {
+  proved require @are_free_moves(exits, moves) and @are_ranked_in(queue, exits)
+  claim @are_kept_in_file(exits, moves, result)
 
-  List.filled_by(@walkers.size, index => {
-    if curbs[index] is some(curb) and route.fits_one_at(@walkers[index].place) {
-      @leave_road_in_file(index, curb, moves)
-    } else {
-      moves[index]
-    }
+  List.filled_by(@walkers.size, index => match exits[index] {
+    some(exit) if exit.file_rank > 0 => @leave_road_in_file(index, exit, queue, moves)
+    else => moves[index]
   })
 }
 
-// Returns the far curb that this guest makes for, if they've been called out of the road.
-fn Group.curb_to_reach(self, route: Route, index: Size, call: Decibels?) -> Place? {
-  proved require index < @walkers.size
-  claim @is_curb(route, index, result, call)
+// The way out of the road, for a guest who's leaving it.
+data Exit {
+  curb: Place,
+  // In single file, how many go before them in the queue. It's 0 where there's room to pass.
+  file_rank: Size,
+}
+
+// Returns this guest's way out, if they're between the curbs and have heard a call there.
+fn Group.exit(self, route: Route, queue: [Spot], index: Size, call: Decibels?) -> Exit? {
+  proved require index < @walkers.size and @is_queue(queue)
+  claim @is_exit(route, index, result, call) and @is_ranked_in(queue, index, result)
 
   walker = @walkers[index]
   if walker.is_lost() or not (walker.is_leaving_road or @hears_call(route, index, call)) {
     return none
   }
 
-  route.far_curb(walker.place)
+  curb = try route.far_curb(walker.place)
+  Exit { curb, file_rank: if route.fits_one_at(walker.place) { @rank_in(queue, index) } else { 0 } }
 }
 
 // Takes a guest a second's walk toward the curb, and no further than `limit`. They keep no distance
@@ -160,96 +171,31 @@ fn Group.leave_road(self, index: Size, curb: Place, limit: Place) -> Walker {
   proved require index < @walkers.size
   proved require @can_leave_road(index, curb) and @walkers[index].place <= limit <= curb
   claim @is_curb_walk(index, curb, result) and result.place == @reach(index, limit)
-  claim result.place == @walkers[index].place or result.file_rank == 0
 
-  walker = @walkers[index]
-  from = walker.place
+  from = @walkers[index].place
   reach = min(from + @guests[index].pace, limit)
   place = if from <= @guide { min(reach, @guide) } else { reach }
-  if place > from {
-    return Walker { place, activity: :walking, is_leaving_road: place < curb }
-  }
-
-  // A shopper only joins the queue now, and anyone else keeps their position in it.
-  if walker.activity is :browsing(_) {
-    return Walker { place, activity: :standing, is_leaving_road: true }
-  }
-
-  var held = Walker { ..walker, activity: :standing, is_leaving_road: true }
-  held.waited += 1
-  held
+  activity: Activity = if place > from { :walking } else { :standing }
+  Walker { place, activity, is_leaving_road: place < curb }
 }
 
 // In single file a guest may come level with those who go before them, but doesn't pass them.
 // `moves` has where everyone would get to if they could.
-fn Group.leave_road_in_file(self, index: Size, curb: Place, moves: [Walker]) -> Walker {
+fn Group.leave_road_in_file(
+  self,
+  index: Size,
+  exit: Exit,
+  queue: [Spot],
+  moves: [Walker],
+) -> Walker {
   proved require index < @walkers.size and moves.size == @walkers.size
   proved require every other, move in moves { @walkers[other].place <= move.place }
-  proved require @can_leave_road(index, curb)
-  claim @is_curb_walk(index, curb, result) and @stays_in_file(index, curb, moves, result)
+  proved require @can_leave_road(index, exit.curb) and @are_before(queue, exit.file_rank, index)
+  claim @is_curb_walk(index, exit.curb, result) and @stays_in_file(index, exit.curb, moves, result)
 
-  walker = @walkers[index]
-  var limit = curb, file_rank: Size = 0
-  for other, ahead in @walkers {
-    invariant file_rank == range_list(0, other).count(done => @goes_before(done, index))
-
-    if ahead.activity is not :lost(_) | :browsing(_)
-        and (ahead.queue_key(), other) < (walker.queue_key(), index) {
-      limit = min(limit, moves[other].place)
-      file_rank += 1
-    }
-  }
-
-  next = @leave_road(index, curb, limit)
-  if next.place > walker.place { Walker { ..next, file_rank } } else { next }
-}
-
-// Returns, for each guest, the place of the person whom they have to stay behind. Where three fit
-// abreast that's the third guest ahead, so there's room to pass two, and in single file it's the
-// very next.
-fn Group.blockers(self, route: Route) -> List<Place> {
-  claim result.size == @walkers.size
-  claim every index, blocker in result { @guards_file(route, index, blocker) }
-  claim every index, blocker in result { @is_someone_ahead(index, blocker) }
-
-  queue = @queue()
-  var blockers = List.filled(@walkers.size, @guide)
-  for rank, (index, walker) in queue {
-    invariant every done in 0..rank { @guards_file(route, queue[done].0, blockers[queue[done].0]) }
-
-    if route.leg_ahead(walker.place) is some(leg) and rank >= leg.stretch.abreast {
-      blockers[index] = queue[rank - leg.stretch.abreast].1.place
-    }
-  }
-
-  blockers
-}
-
-// Returns the guests who are in the queue and their walkers, from the front. Of guests who are
-// level, the one who has waited longest goes first, or else the one who was first in single file,
-// or else the one who's first in the list.
-fn Group.queue(self) -> List<(Size, Walker)> {
-  claim every entry in result {
-    @walkers.get(entry.0) is some(walker) and walker.is_queueing() and entry.1 == walker
-  }
-
-  claim every index, walker in @walkers {
-    if walker.is_queueing() {
-      any entry in result { entry.0 == index }
-    }
-  }
-
-  claim every j in 0..result.size, i in 0..j { @goes_before(result[i].0, result[j].0) }
-
-  var queue = List<(Size, Walker)>()
-  for index, walker in @walkers {
-    invariant every j in 0..queue.size, i in 0..j { queue[i].0 < queue[j].0 }
-
-    if walker.activity is not :lost(_) | :browsing(_) { queue.push((index, walker)) }
-  }
-
-  queue.sort_by(((_, walker)) => walker.queue_key())
-  queue
+  var limit = exit.curb
+  for rank in 0..exit.file_rank { limit = min(limit, moves[queue[rank].guest].place) }
+  @leave_road(index, exit.curb, limit)
 }
 
 // Returns whom someone at `from` follows: the guide if in sight, or else the furthest guest ahead
@@ -317,8 +263,6 @@ fn Group.next_walker(
   claim if @is_someone_ahead(index, blocker) { @walks_on(route, index, result, time) }
   claim result.place == @walkers[index].place or result.place + gap <= blocker
   claim if not @walkers[index].is_queueing() { result.place == @walkers[index].place }
-  claim @counts_wait(index, result)
-  claim result.place == @walkers[index].place or result.file_rank == 0
   claim not result.is_leaving_road
 
   claim @walks_side_street(route, index, result, call)
@@ -355,18 +299,14 @@ fn Group.next_walker(
 
   stride = route.stride(from, guest.pace, guest.stair_pace, time)
   place = max(from, min(stride, min(followed, blocker) - gap))
-  var waited = walker.waited
-  if place == from { waited += 1 } else { waited = 0 }
-  file_rank = if place == from { walker.file_rank } else { 0 }
   stop_at_window(route, guest, from, place)
-    else Walker { place, activity: activity_of(route, from, place, time), waited, file_rank }
+    else Walker { place, activity: activity_of(route, from, place, time) }
 }
 
 fn Walker.down_side_street(self, pace: Pace) -> Walker {
   Walker { ..self, off_route: min(@off_route + pace, side_street_length) }
 }
 
-// A guest who reaches the junction hasn't waited there yet, so they go behind anyone who has.
 fn Walker.up_side_street(self, pace: Pace) -> Walker {
   if @off_route <= pace { return Walker { place: @place, activity: :standing } }
   Walker { ..self, off_route: @off_route - pace, is_returning: true }

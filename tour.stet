@@ -3,7 +3,7 @@
 
 must only panic explicitly
 
-import ./group { Activity, Group, Guest, Leader, OffRoute, Walker }
+import ./group { Activity, Group, Guest, Leader, OffRoute, Seniority, Walker }
 import ./route { BadRoute, Decibels, Pace, Place, Route, Stretch, is_walkable }
 import ./sight { can_see, is_in_sight }
 import ./sound { can_hear, is_within_earshot }
@@ -90,6 +90,7 @@ export fn Tour.new(stretches: [Stretch], guests: [Guest], stories: [Story]) -> T
       and result.telling.unfinished is none
       and result.turns.entries.is_empty()
       and result.group.guide == 0
+      and result.group.seniorities.all(seniority => seniority == Seniority {})
       and every walker in result.group.walkers {
         walker == Walker { place: 0, activity: :standing }
       }

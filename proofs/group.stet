@@ -3,16 +3,87 @@
 
 part of group
 
-// `curb` is the far curb of this guest's crossing if they're called out of it, and otherwise none.
-spec fn Group.is_curb(self, route: Route, index: Int, curb: Place?, call: Decibels?) -> Bool {
-  end = curb else return not @must_leave_road(route, index, call)
-  @must_leave_road(route, index, call) and any leg in route.legs {
-    leg.has_between_curbs(@walkers[index].place) and leg.end == end
+// The queue
+
+// `queue` has just the guests who are queueing, in their order.
+spec fn Group.is_queue(self, queue: [Spot]) -> Bool {
+  (every spot in queue {
+    @walkers.get(spot.guest) is some(walker)
+      and walker.is_queueing()
+      and spot.place == walker.place
+      and spot.seniority == @seniorities[spot.guest]
+  })
+    and (every index, walker in @walkers {
+      if walker.is_queueing() {
+        any spot in queue { spot.guest == index }
+      }
+    })
+    and (every j in 0..queue.size, i in 0..j { @goes_before(queue[i].guest, queue[j].guest) })
+    and every index in 0..@walkers.size {
+      queue.count(spot => @goes_before(spot.guest, index)) == @rank(index)
+    }
+}
+
+// How many guests go before this one.
+spec fn Group.rank(self, index: Int) -> Int {
+  range_list(0, @walkers.size).count(other => @goes_before(other, index))
+}
+
+// The first `rank` guests in the queue are just those who go before this one.
+spec fn Group.are_before(self, queue: [Spot], rank: Int, index: Int) -> Bool {
+  0 <= rank <= queue.size
+    and (every at in 0..rank { @goes_before(queue[at].guest, index) })
+    and every other in 0..@walkers.size {
+      if @goes_before(other, index) {
+        any at in 0..rank { queue[at].guest == other }
+      }
+    }
+}
+
+// A guest who waits in the queue keeps their position, and anyone else takes a new one.
+spec fn Group.counts_waits(
+  self,
+  after: [Walker],
+  exits: [Exit?],
+  seniorities: [Seniority],
+) -> Bool {
+  seniorities.size == @walkers.size and every index, next in seniorities {
+    has_moved = after[index].place != @walkers[index].place
+    if @walkers[index].is_queueing() and after[index].is_queueing() and not has_moved {
+      now = @seniorities[index]
+      next.waited == now.waited + 1 and next.file_rank == now.file_rank
+    } else {
+      next.waited == 0 and next.file_rank == if has_moved { file_rank_of(exits[index]) } else { 0 }
+    }
   }
 }
 
-spec fn Group.are_curbs(self, route: Route, curbs: [Place?], call: Decibels?) -> Bool {
-  curbs.size == @walkers.size and every index, curb in curbs { @is_curb(route, index, curb, call) }
+// Leaving the road
+
+// `exit` has the far curb of this guest's crossing if they have to leave the road, and their rank
+// if that's in single file.
+spec fn Group.is_exit(self, route: Route, index: Int, exit: Exit?, call: Decibels?) -> Bool {
+  way = exit else return not @must_leave_road(route, index, call)
+  from = @walkers[index].place
+  @must_leave_road(route, index, call)
+    and (any leg in route.legs { leg.has_between_curbs(from) and leg.end == way.curb })
+    and way.file_rank == if route.is_single_file(from) { @rank(index) } else { 0 }
+}
+
+spec fn Group.are_exits(self, route: Route, exits: [Exit?], call: Decibels?) -> Bool {
+  exits.size == @walkers.size and every index, exit in exits { @is_exit(route, index, exit, call) }
+}
+
+spec fn Group.is_ranked_in(self, queue: [Spot], index: Int, exit: Exit?) -> Bool {
+  file_rank_of(exit) == 0 or @are_before(queue, file_rank_of(exit), index)
+}
+
+spec fn Group.are_ranked_in(self, queue: [Spot], exits: [Exit?]) -> Bool {
+  exits.size == @walkers.size and every index, exit in exits { @is_ranked_in(queue, index, exit) }
+}
+
+spec fn file_rank_of(exit: Exit?) -> Int {
+  if exit is some(way) { way.file_rank } else { 0 }
 }
 
 spec fn Group.can_leave_road(self, index: Int, curb: Int) -> Bool {
@@ -25,17 +96,6 @@ spec fn Group.reach(self, index: Int, limit: Int) -> Int {
   min(min(from + @guests[index].pace, limit), if from <= @guide { @guide } else { limit })
 }
 
-// A guest who waits in the queue keeps their position, and anyone else takes a new one.
-spec fn Group.counts_wait(self, index: Int, next: Walker) -> Bool {
-  now = @walkers[index]
-  if next.is_lost() { return next.waited <= now.waited }
-  if now.is_queueing() and next.is_queueing() and next.place == now.place {
-    next.waited == now.waited + 1 and next.file_rank == now.file_rank
-  } else {
-    next.waited == 0
-  }
-}
-
 spec fn Group.is_curb_walk(self, index: Int, curb: Int, next: Walker) -> Bool {
   from = @walkers[index].place
   from <= next.place <= @reach(index, curb)
@@ -43,74 +103,78 @@ spec fn Group.is_curb_walk(self, index: Int, curb: Int, next: Walker) -> Bool {
     and next.is_leaving_road == (next.place < curb)
     and next.off_route == 0
     and not next.is_returning
-    and @counts_wait(index, next)
 }
 
-spec fn Group.are_free_moves(self, curbs: [Place?], moves: [Walker]) -> Bool {
-  curbs.size == @walkers.size and moves.size == @walkers.size and every index, move in moves {
-    from = @walkers[index].place
-    (from == move.place or (from < move.place and move.file_rank == 0))
-      and if curbs[index] is some(curb) {
-        @can_leave_road(index, curb)
-          and @is_curb_walk(index, curb, move)
-          and move.place == @reach(index, curb)
+spec fn Group.are_free_moves(self, exits: [Exit?], moves: [Walker]) -> Bool {
+  exits.size == @walkers.size and moves.size == @walkers.size and every index, move in moves {
+    @walkers[index].place <= move.place
+      and if exits[index] is some(exit) {
+        @can_leave_road(index, exit.curb)
+          and @is_curb_walk(index, exit.curb, move)
+          and move.place == @reach(index, exit.curb)
       }
   }
 }
 
-// How many guests go before this one.
-spec fn Group.rank(self, index: Int) -> Int {
-  range_list(0, @walkers.size).count(other => @goes_before(other, index))
-}
-
 // A guest gets as far as they can without passing the move of anyone who goes before them.
 spec fn Group.stays_in_file(self, index: Int, curb: Int, moves: [Walker], next: Walker) -> Bool {
-  (next.place == @walkers[index].place or next.file_rank == @rank(index))
-    and (every other, move in moves {
-      if @goes_before(other, index) { next.place <= move.place }
-    })
+  (every other, move in moves {
+    if @goes_before(other, index) { next.place <= move.place }
+  })
     and (next.place == @reach(index, curb)
       or any other, move in moves { @goes_before(other, index) and next.place == move.place })
 }
 
 spec fn Group.is_kept_in_file(
   self,
-  route: Route,
   index: Int,
-  curb: Place?,
+  exit: Exit?,
   moves: [Walker],
   next: Walker,
 ) -> Bool {
   opaque
-  if curb is some(end) and route.is_single_file(@walkers[index].place) {
-    @is_curb_walk(index, end, next) and @stays_in_file(index, end, moves, next)
+  if exit is some(way) and way.file_rank > 0 {
+    @is_curb_walk(index, way.curb, next) and @stays_in_file(index, way.curb, moves, next)
   } else {
     next == moves[index]
   }
 }
 
-spec fn Group.are_kept_in_file(
-  self,
-  route: Route,
-  curbs: [Place?],
-  moves: [Walker],
-  after: [Walker],
-) -> Bool {
+spec fn Group.are_kept_in_file(self, exits: [Exit?], moves: [Walker], after: [Walker]) -> Bool {
   after.size == @walkers.size
-    and every index, next in after { @is_kept_in_file(route, index, curbs[index], moves, next) }
+    and every index, next in after { @is_kept_in_file(index, exits[index], moves, next) }
 }
 
-// Those who are called in single file pass nobody, and take ranks that say who was before them.
-spec fn Group.ranks_file(self, route: Route, after: [Walker], call: Decibels?) -> Bool {
-  every index, next in after {
-    from = @walkers[index].place
-    if @must_leave_road(route, index, call) and route.is_single_file(from) {
-      (next.place == from or next.file_rank == @rank(index)) and every other, ahead in after {
+// Those who are leaving the road in single file pass nobody, and have ranks that say who was before
+// them.
+spec fn Group.ranks_file(
+  self,
+  route: Route,
+  after: [Walker],
+  exits: [Exit?],
+  call: Decibels?,
+) -> Bool {
+  exits.size == after.size and every index, next in after {
+    if @must_leave_road(route, index, call) and route.is_single_file(@walkers[index].place) {
+      file_rank_of(exits[index]) == @rank(index) and every other, ahead in after {
         if @goes_before(other, index) { next.place <= ahead.place }
       }
     } else {
-      next.place == from or next.file_rank == 0
+      file_rank_of(exits[index]) == 0
     }
+  }
+}
+
+// The lemmas
+
+proof fn counts_those_before(group: Group, queue: [Spot], rank: Int, index: Int) {
+  require 0 <= rank <= queue.size
+  require every at, spot in queue { group.goes_before(spot.guest, index) == (at < rank) }
+
+  claim queue.count(spot => group.goes_before(spot.guest, index)) == rank
+
+  if queue.size > 0 {
+    counts_those_before(group, queue[..queue.size - 1], min(rank, queue.size - 1), index)
   }
 }
 
@@ -118,13 +182,13 @@ proof fn curb_walk_is_allowed(
   group: Group,
   route: Route,
   index: Int,
-  curb: Place,
+  exit: Exit,
   next: Walker,
   call: Decibels?,
   time: Size,
 ) {
   require 0 <= index < group.walkers.size
-  require group.is_curb(route, index, some(curb), call), group.is_curb_walk(index, curb, next)
+  require group.is_exit(route, index, some(exit), call), group.is_curb_walk(index, exit.curb, next)
 
   claim group.allows(route, index, next, call, time)
 }
@@ -132,25 +196,21 @@ proof fn curb_walk_is_allowed(
 proof fn steps_are_allowed(
   group: Group,
   route: Route,
-  curbs: [Place?],
+  exits: [Exit?],
   moves: [Walker],
   after: [Walker],
   call: Decibels?,
   time: Size,
 ) {
-  require group.are_curbs(route, curbs, call), group.are_free_moves(curbs, moves)
-  require group.are_kept_in_file(route, curbs, moves, after)
+  require group.are_exits(route, exits, call), group.are_free_moves(exits, moves)
+  require exits.size == group.walkers.size, group.are_kept_in_file(exits, moves, after)
   require every index, next in moves {
-    if curbs[index] is none {
-      group.allows(route, index, next, call, time) and group.counts_wait(index, next)
-    }
+    if exits[index] is none { group.allows(route, index, next, call, time) }
   }
 
-  claim every index, next in after {
-    group.allows(route, index, next, call, time) and group.counts_wait(index, next)
-  } by {
-    if curbs[index] is some(curb) {
-      curb_walk_is_allowed(group, route, index, curb, next, call, time)
+  claim every index, next in after { group.allows(route, index, next, call, time) } by {
+    if exits[index] is some(exit) {
+      curb_walk_is_allowed(group, route, index, exit, next, call, time)
     }
   }
 }
@@ -159,15 +219,15 @@ proof fn steps_are_allowed(
 proof fn road_is_left_at_pace(
   group: Group,
   route: Route,
-  curbs: [Place?],
+  exits: [Exit?],
   moves: [Walker],
   after: [Walker],
   call: Decibels?,
 ) {
-  require group.are_curbs(route, curbs, call), group.are_free_moves(curbs, moves)
-  require group.are_kept_in_file(route, curbs, moves, after)
+  require group.are_exits(route, exits, call), group.are_free_moves(exits, moves)
+  require group.are_kept_in_file(exits, moves, after)
 
-  claim group.ranks_file(route, after, call)
+  claim group.ranks_file(route, after, exits, call)
   claim every index in 0..after.size {
     if group.must_leave_road(route, index, call) { group.leaves_road_at_pace(route, index, after) }
   }
@@ -175,11 +235,18 @@ proof fn road_is_left_at_pace(
   prove every index, next in after { next.place <= moves[index].place }
 }
 
-proof fn file_is_kept(group: Group, route: Route, after: Group, call: Decibels?, time: Size) {
-  require after.walkers.size == group.walkers.size, group.ranks_file(route, after.walkers, call)
-  require every index, next in after.walkers {
-    group.allows(route, index, next, call, time) and group.counts_wait(index, next)
-  }
+proof fn file_is_kept(
+  group: Group,
+  route: Route,
+  after: Group,
+  exits: [Exit?],
+  call: Decibels?,
+  time: Size,
+) {
+  require after.walkers.size == group.walkers.size,
+    group.ranks_file(route, after.walkers, exits, call)
+  require group.counts_waits(after.walkers, exits, after.seniorities)
+  require every index, next in after.walkers { group.allows(route, index, next, call, time) }
 
   claim group.has_no_overtaking(route, after, call)
   claim group.keeps_queue_order(route, after)

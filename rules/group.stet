@@ -133,8 +133,8 @@ spec fn Group.goes_before(self, first: Int, second: Int) -> Bool {
   @walkers.get(first) is some(ahead)
     and @walkers.get(second) is some(behind)
     and ahead.is_queueing()
-    and (-ahead.place, -ahead.waited, ahead.file_rank, first)
-      < (-behind.place, -behind.waited, behind.file_rank, second)
+    and (-ahead.place, -@seniorities[first].waited, @seniorities[first].file_rank, first)
+      < (-behind.place, -@seniorities[second].waited, @seniorities[second].file_rank, second)
 }
 
 // If this guest is in single file, everyone who goes before them is at `blocker` or beyond.
