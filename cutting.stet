@@ -1,5 +1,5 @@
-// Proves that cutting a stretch in two changes nobody's stride, sight or hearing. Any number of
-// pieces can be made by cutting again.
+// Proves part of rule 9 in NOTES.md: cutting a stretch in two changes nobody's stride, sight or
+// hearing. Any number of pieces can be made by cutting again.
 
 import ./route { Decibels, Pace, Place, Route, Stretch }
 import ./sight { can_see }

@@ -3,6 +3,8 @@
 
 must only panic explicitly
 
+part rules/tour
+
 import ./group { Activity, Group, Guest, Leader, OffRoute, Seniority, Walker }
 import ./route { BadRoute, Decibels, Pace, Place, Route, Stretch, is_walkable }
 import ./sight { can_see, is_in_sight }
@@ -113,135 +115,45 @@ export fn Tour.new(stretches: [Stretch], guests: [Guest], stories: [Story]) -> T
 
 // Plays one second.
 export fn Tour.step(edit self, choice: Choice) -> Outcome fails NoSuchPassage uses nothing {
+  // The numbers are those of the rules in NOTES.md, and rules/tour.stet spells each claim out.
   spec before = old self
-  spec called = if choice is :call(voice) { some(voice) } else { none }
 
-  // Only a passage that doesn't exist is refused, and that changes nothing.
-  claim fails
-    == (choice is :speak(speech) and not before.telling.has_passage(speech.story, speech.passage))
+  // Rule 7: only a passage that doesn't exist is refused, and that changes nothing.
+  claim fails == before.lacks_passage(choice)
   claim if fails { identical(self, before) }
 
-  // Time passes, and the route, the guests and the stories stay as they were supplied.
-  claim if succeeds { @time == before.time + 1 }
-  claim identical(@route, before.route)
-    and identical(@group.guests, before.group.guests)
-    and @telling.stories == before.telling.stories
-
-  // A guest hears what's said exactly when they're within earshot, and forgets nothing.
+  // Any other choice takes a second, and the game is told what came of it.
   claim if succeeds {
-    every guest: Size, line: Line {
-      @telling.heard.has((guest, line))
-        == (before.telling.heard.has((guest, line)) or before.would_hear(guest, line, choice))
-    }
+    @time == before.time + 1 and @is_outcome(before, choice, result)
   }
 
-  // A passage is told in order, a second at a time, and any other choice breaks it off.
-  claim if succeeds {
-    if choice is :speak(speech) {
-      @telling.goes_on_after(before.telling.line_due(speech.story, speech.passage))
-    } else {
-      @telling.unfinished is none
-    }
-  }
+  claim @has_same_setting(before)
 
-  // Guests get lost only at a junction with nobody to follow, and everyone obeys the lights.
-  claim if succeeds {
-    every guest, next in @group.walkers {
-      before.group.is_lost_by_rule(@route, guest, next, before.time)
-        and before.group.walks_side_street(@route, guest, next, called)
-    }
-  }
+  // Rule 1: hearing.
+  claim if succeeds { @is_heard_within_earshot(before, choice) }
+  claim if succeeds { @is_told_in_order(before, choice) }
 
-  claim if succeeds {
-    every guest, next in @group.walkers {
-      before.group.is_fair_step(@route, guest, next, before.time)
-    }
-  }
-
-  // A lost guest gets back only by hearing a call and walking to the junction that they left by.
-  claim every guest, now in before.group.walkers {
-    next = @group.walkers[guest]
-    if now.is_lost() {
-      has_heard = now.is_returning or before.group.is_reached_by(@route, guest, called)
-      next.place == now.place
-        and now.off_route - next.off_route <= if has_heard { @group.guests[guest].pace } else { 0 }
-        and (has_heard or not next.is_returning)
-    } else {
-      not next.is_returning
-    }
-  }
-
-  // A wrong turn is listed for good, and gains the second in which the guest got back.
+  // Rules 3, 11 and 12: getting lost, getting back and the list of wrong turns.
+  claim if succeeds { @guests_get_lost_by_rule(before, choice) }
+  claim every guest in before.head_count() { not @group.walkers[guest].is_lost() }
+  claim @guests_get_back_only_if_called(before, choice)
   claim if succeeds { @turns.follows(before.turns, @group.walkers, before.time) }
 
-  // No guest hangs back without a reason, and each is said to be doing what they did.
+  // Rules 5 and 6: the guests' walk, with its lights, paces and queue.
   claim if succeeds {
-    every guest, next in @group.walkers {
-      before.group.is_true_activity(@route, guest, next, before.time)
-        and if before.group.must_leave_road(@route, guest, called) {
-          before.group.leaves_road_at_pace(@route, guest, @group.walkers)
-        } else {
-          before.group.walks_on(@route, guest, next, before.time)
-        }
-    }
+    @guests_step_fairly(before) and @guests_follow(before, choice)
   }
 
-  // Just those who hear a call between the curbs set off for the far one, and it takes them no
-  // further. The others keep their distance from whomever they follow and in single file, and stop
-  // at just the windows that tempt them.
-  claim if succeeds {
-    every guest, next in @group.walkers {
-      if before.group.must_leave_road(@route, guest, called) {
-        before.group.leaves_road(@route, guest, next)
-      } else {
-        not next.is_leaving_road
-          and before.group.keeps_behind_leader(@route, guest, next)
-          and before.group.keeps_file(@route, guest, next)
-          and before.group.heeds_windows(@route, guest, next, called)
-      }
-    }
-  }
+  claim @guests_stay_behind_guide(before) and @guests_ahead_wait(before, choice)
+  claim before.group.has_no_overtaking(@route, @group, call_in(choice))
+  claim if succeeds { @guests_keep_queue(before, choice) }
 
-  // A guest who's further along than the guide can't get lost, and stays there unless they're
-  // called out of the road.
-  claim every guest, now in before.group.walkers {
-    next = @group.walkers[guest]
-    if now.place > before.group.guide and not now.is_lost() {
-      not next.is_lost()
-        and (next.place == now.place or before.group.must_leave_road(@route, guest, called))
-    }
-  }
+  // Rule 13: leaving the road.
+  claim if succeeds { @guests_leave_road_if_called(before, choice) }
 
-  // Whatever is called, nobody walks past the guide, and nobody overtakes in single file.
-  claim every guest, now in before.group.walkers {
-    not (now.place <= before.group.guide < @group.walkers[guest].place)
-  }
-
-  claim before.group.has_no_overtaking(@route, @group, called)
-
-  // Nobody jumps the queue.
-  claim if succeeds { before.group.keeps_queue_order(@route, @group) }
-
+  // Rule 5: the guide's walk.
   claim @route.obeys_lights(before.group.guide, @group.guide, before.time)
-
-  // The guide stands still except to walk, and only goes the chosen way.
-  claim @group.guide == before.group.guide
-    or (choice is :walk(pace) and 0 < @group.guide - before.group.guide <= pace)
-    or (choice is :walk_back(pace) and 0 < before.group.guide - @group.guide <= pace)
-
-  // The guide walks at the chosen pace, and takes stairs at half of it, rounded up.
-  claim if choice is :walk(pace) {
-    @route.is_full_stride(before.group.guide, @group.guide, pace, (pace + 1) / 2, before.time)
-  }
-
-  claim if choice is :walk_back(pace) {
-    @route.is_full_stride_back(before.group.guide, @group.guide, pace, (pace + 1) / 2, before.time)
-  }
-
-  claim if succeeds { @is_outcome(before, choice, result) }
-
-  // The guide never loses someone whom they've just counted.
-  claim every guest in before.head_count() { not @group.walkers[guest].is_lost() }
+  claim @guide_walks_as_chosen(before, choice)
 
   // Speech reaches the guests where they stand as the second begins. They can only come closer.
   if choice is :speak(speech) {
@@ -265,37 +177,6 @@ export fn Tour.step(edit self, choice: Choice) -> Outcome fails NoSuchPassage us
 
   @time += 1
   outcome
-}
-
-// What the game is told of a choice is what happened.
-spec fn Tour.is_outcome(self, before: Tour, choice: Choice, outcome: Outcome) -> Bool {
-  from = before.group.guide
-  match outcome {
-    :walked => choice is :walk(_) | :walk_back(_) and @group.guide != from
-    :held_at_light => match choice {
-      :walk(_) => @route.is_red_at(from, before.time)
-      :walk_back(_) => any leg in @route.legs { leg.stops_return(from, before.time) }
-      else => false
-    }
-    :at_start => choice is :walk_back(_) and from == 0
-    :at_end => choice is :walk(_) and from == @route.length
-    :waited => choice is :wait
-    :called => choice is :call(_)
-    :spoke => choice is :speak(_) and @telling.unfinished is not none
-    :finished_passage => choice is :speak(_) and @telling.unfinished is none
-  }
-}
-
-spec fn Tour.would_hear(self, guest: Size, line: Line, choice: Choice) -> Bool {
-  choice is :speak(speech)
-    and line == @telling.line_due(speech.story, speech.passage)
-    and @hears(guest, speech.voice)
-}
-
-spec fn Tour.hears(self, guest: Size, voice: Decibels) -> Bool {
-  @group.walkers.get(guest) is some(walker)
-    and not walker.is_lost()
-    and can_hear(@route, walker.place, @group.guide, voice, @group.guests[guest].hearing_loss, 0)
 }
 
 fn Tour.audience(self, voice: Decibels) -> List<Size> {
@@ -330,6 +211,7 @@ fn walk_back(edit group: Group, route: Route, pace: Pace, time: Size) -> Outcome
 
 // Returns the guests whom the guide can see now, in order. Counting takes no time.
 export fn Tour.head_count(self) -> List<Size> uses nothing {
+  // Rule 4: a head count has exactly those whom the guide can see.
   claim result == range_list(0, @group.walkers.size).filter(guest => @guide_sees(guest))
   claim every guest in result { not @group.walkers[guest].is_lost() }
 
@@ -339,12 +221,6 @@ export fn Tour.head_count(self) -> List<Size> uses nothing {
   }
 
   seen
-}
-
-// A lost guest is in a side street, and can't be seen even from its junction.
-spec fn Tour.guide_sees(self, guest: Int) -> Bool {
-  walker = @group.walkers[guest]
-  not walker.is_lost() and can_see(@route, walker.place, @group.guide)
 }
 
 // Returns the guests who are more than `allowed` centimeters behind the guide, furthest back first.
@@ -385,6 +261,7 @@ export fn Tour.stragglers(self, allowed: Size) -> List<Straggler> uses nothing {
 // red now, in order. Stopped is standing or browsing. Too slow is less than 50 cm past the near
 // curb for each second that it has been red, or less than the guest's own pace if that's under 50.
 export fn Tour.in_the_road(self) -> List<Size> uses nothing {
+  // Rule 8: it has exactly those who are stopped or too slow.
   claim result == range_list(0, @group.walkers.size).filter(guest => @is_in_the_road(guest))
 
   // However they're led, nobody stays on a red crossing unreported for longer than it takes to walk
@@ -409,23 +286,12 @@ export fn Tour.in_the_road(self) -> List<Size> uses nothing {
   in_the_road
 }
 
-spec fn Tour.is_in_the_road(self, guest: Int) -> Bool {
-  walker = @group.walkers[guest]
-  pace = @group.guests[guest].pace
-  any leg in @route.legs {
-    leg.has_between_curbs(walker.place)
-      and leg.is_red(@time)
-      and (walker.activity is :standing | :browsing(_)
-        or walker.place - leg.start < leg.seconds_red(@time) * if pace < 50 { pace } else { 50 })
-  }
-}
-
 // Returns every wrong turn so far, earliest first. A guest who got back may be there more than
 // once.
 export fn Tour.wrong_turns(self) -> List<LostGuest> uses nothing {
   claim result == @turns.entries
 
-  // A guest is lost exactly while their latest entry has no time of return.
+  // Rule 12: a guest is lost exactly while their latest entry has no time of return.
   claim every guest, walker in @group.walkers {
     match result.last_where(entry => entry.guest == guest) {
       some(latest) if latest.got_back is none => walker.activity == :lost(latest.turn)
@@ -443,6 +309,7 @@ export fn Tour.wrong_turns(self) -> List<LostGuest> uses nothing {
 
 // Returns how much of each story each guest has heard so far, as `heard[story][guest]`.
 export fn Tour.heard(self) -> List<List<Heard>> uses nothing {
+  // Rule 2: each second counts once, so nobody hears more of a story than there is.
   claim result.size == @telling.stories.size
   claim every story, row in result {
     row.size == @group.guests.size and every guest, tally in row {
@@ -476,15 +343,4 @@ export fn Tour.scene(self) -> Scene uses nothing {
   }
 
   Scene { time: @time, guide: @group.guide, guests, red_lights }
-}
-
-spec fn Tour.is_drawn_as(self, walker: Walker, figure: Figure) -> Bool {
-  figure.place == walker.place
-    and figure.off_route == walker.off_route
-    and figure.activity == walker.activity
-    and if walker.is_lost() {
-      figure.following is none
-    } else {
-      @group.is_leader(@route, walker.place, figure.following)
-    }
 }
