@@ -24,6 +24,9 @@ pub data Heard {
   length: Int,
 }
 
+// What has been told so far. It keeps what guests have heard in two forms. Only `heard` can tell a
+// repeated line from a new one, but counting its lines takes too long for a game that shows a live
+// meter. So `counts` keeps those totals as the guide speaks, and readings only look there.
 pub type Telling {
   pub readonly stories: List<Story>,
   // What the guide will say next, if they're in the middle of a passage.

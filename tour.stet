@@ -123,10 +123,8 @@ export fn Tour.step(edit self, choice: Choice) -> Outcome fails NoSuchPassage us
   claim if fails { identical(self, before) }
 
   // Any other choice takes a second, and the game is told what came of it.
-  claim if succeeds {
-    @time == before.time + 1 and @is_outcome(before, choice, result)
-  }
-
+  claim if succeeds { @time == before.time + 1 }
+  claim if succeeds { @is_outcome(before, choice, result) }
   claim @has_same_setting(before)
 
   // Rule 1: hearing.
@@ -140,10 +138,8 @@ export fn Tour.step(edit self, choice: Choice) -> Outcome fails NoSuchPassage us
   claim if succeeds { @turns.follows(before.turns, @group.walkers, before.time) }
 
   // Rules 5 and 6: the guests' walk, with its lights, paces and queue.
-  claim if succeeds {
-    @guests_step_fairly(before) and @guests_follow(before, choice)
-  }
-
+  claim if succeeds { @guests_step_fairly(before) }
+  claim if succeeds { @guests_follow(before, choice) }
   claim @guests_stay_behind_guide(before) and @guests_ahead_wait(before, choice)
   claim before.group.has_no_overtaking(@route, @group, call_in(choice))
   claim if succeeds { @guests_keep_queue(before, choice) }
@@ -168,8 +164,8 @@ export fn Tour.step(edit self, choice: Choice) -> Outcome fails NoSuchPassage us
   @group.move_guests(@route, call, @time)
   @turns.record(walkers, @group.walkers, @time)
   outcome = match choice {
-    :walk(pace) => walk(edit @group, @route, pace, @time)
-    :walk_back(pace) => walk_back(edit @group, @route, pace, @time)
+    :walk(pace) => walk_guide(edit @group, @route, :onward, pace, @time)
+    :walk_back(pace) => walk_guide(edit @group, @route, :back, pace, @time)
     :wait => Outcome.waited
     :call(_) => Outcome.called
     :speak(_) => if @telling.unfinished is none { Outcome.finished_passage } else { Outcome.spoke }
@@ -193,20 +189,32 @@ fn Tour.audience(self, voice: Decibels) -> List<Size> {
   audience
 }
 
-fn walk(edit group: Group, route: Route, pace: Pace, time: Size) -> Outcome {
-  from = group.guide
-  to = route.stride(from, pace, pace.ceil_div(2), time)
-  group.move_guide(to)
-  if to > from { :walked } else if from == route.length { :at_end } else { :held_at_light }
-}
+type Direction = onward | back
 
-fn walk_back(edit group: Group, route: Route, pace: Pace, time: Size) -> Outcome {
+// Takes the guide a second's walk, at half the pace on stairs.
+fn walk_guide(
+  edit group: Group,
+  route: Route,
+  direction: Direction,
+  pace: Pace,
+  time: Size,
+) -> Outcome {
   proved require group.guide <= route.length
 
   from = group.guide
-  to = route.stride_back(from, pace, pace.ceil_div(2), time)
+  stair_pace = pace.ceil_div(2)
+  to = match direction {
+    :onward => route.stride(from, pace, stair_pace, time)
+    :back => route.stride_back(from, pace, stair_pace, time)
+  }
+
   group.move_guide(to)
-  if to < from { :walked } else if from == 0 { :at_start } else { :held_at_light }
+  if to != from { return :walked }
+  match direction {
+    :onward if from == route.length => :at_end
+    :back if from == 0 => :at_start
+    else => :held_at_light
+  }
 }
 
 // Returns the guests whom the guide can see now, in order. Counting takes no time.
