@@ -1,8 +1,9 @@
-//! Tests where the trainees wait for stragglers. To see what a wait does to the group, the tour is
-//! played again up to that second, and the guide then stays until everyone has closed up.
+//! Tests where the trainees wait for stragglers, in invented towns. To see what a wait does to the
+//! group, the tour is played again up to that second, and the guide then stays until everyone has
+//! closed up.
 
+use super::helpers::{begin, in_time, length_of};
 use crate::fetching::fetch_missing;
-use crate::tests::{begin, in_time};
 use crate::{gather, walk_to, Trainee, STRAGGLING};
 use stet_tour::{Choice, Ground, Guest, Light, Scene, Stretch, Window};
 
@@ -73,7 +74,7 @@ impl Town {
     }
 
     fn end(&self) -> i64 {
-        self.route.iter().map(|stretch| stretch.length).sum()
+        length_of(&self.route)
     }
 
     /// Has the trainee lead the group to the end, and returns each choice with the scene before it.
