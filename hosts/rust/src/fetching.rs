@@ -1,16 +1,19 @@
-//! How the third trainee goes back for guests who are missing from a head count.
+//! How the fetching trainee goes back for guests who are missing from a head count.
 
+use crate::gathering::{gather, STRAGGLING};
+use crate::leading::lead_to;
+use crate::trainee::HASTY_PACE;
 use crate::watched::WatchedTour;
-use crate::{gather, lead_to, Result, HASTY_PACE, STRAGGLING};
-use stet_tour::{Activity, Choice, Outcome};
+use crate::Result;
+use stet_tour::{Activity, Choice, Outcome, Stretch};
 
-/// A call at the top of the guide's voice, in decibels.
-const SHOUT: i64 = 90;
+/// The loudest that the guide can call, in decibels. A shout is only about 80.
+const TOP_OF_VOICE: i64 = 90;
 
 /// Counts heads, fetches anyone who's missing and returns to the same place. Some guests can't be
 /// brought into sight, such as the tail of a long queue, so there are at most two trips. The second
 /// keeps the group closed up, in case the first lost someone on the way back.
-pub fn fetch_missing(tour: &mut WatchedTour) -> Result<()> {
+pub fn fetch_missing(tour: &mut WatchedTour, route: &[Stretch]) -> Result<()> {
     for allowed in [STRAGGLING, 0] {
         let (scene, seen) = (tour.scene()?, tour.head_count()?);
         let everyone = 0..scene.guests.len();
@@ -20,7 +23,7 @@ pub fn fetch_missing(tour: &mut WatchedTour) -> Result<()> {
         }
 
         go_back_for(tour, missing)?;
-        lead_to(tour, scene.guide, HASTY_PACE, Some(allowed))?;
+        lead_to(tour, route, scene.guide, HASTY_PACE, allowed)?;
         gather(tour, 0)?;
     }
     Ok(())
@@ -55,7 +58,7 @@ fn go_back_for(tour: &mut WatchedTour, mut missing: Vec<usize>) -> Result<()> {
 
 /// Calls once, and waits for as long as anyone is walking up a side street.
 fn call_out(tour: &mut WatchedTour) -> Result<()> {
-    let mut choice = Choice::Call(SHOUT);
+    let mut choice = Choice::Call(TOP_OF_VOICE);
     loop {
         let before = tour.scene()?.guests;
         tour.step(&choice)?;

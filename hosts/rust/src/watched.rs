@@ -5,11 +5,10 @@ use std::collections::btree_map::{BTreeMap, Entry};
 use std::ops::Deref;
 use stet_tour::{Choice, Guest, Outcome, Story, Stretch, Tour};
 
-/// A tour that remembers its route, and who was ever in the road on red. It can be read like any
+/// A tour that remembers who was ever in the road on red. It can be read like any
 /// other, but only played through its own `step`, so that no second is missed.
 pub struct WatchedTour {
     tour: Tour,
-    route: Vec<Stretch>,
     first_in_the_road: BTreeMap<usize, usize>,
     /// Each choice so far, with the scene before it.
     #[cfg(test)]
@@ -20,15 +19,10 @@ impl WatchedTour {
     pub fn new(route: &[Stretch], guests: &[Guest], stories: &[Story]) -> Result<Self> {
         Ok(Self {
             tour: Tour::new(route, guests, stories)?,
-            route: route.to_vec(),
             first_in_the_road: BTreeMap::new(),
             #[cfg(test)]
             history: Vec::new(),
         })
-    }
-
-    pub fn route(&self) -> &[Stretch] {
-        &self.route
     }
 
     pub fn step(&mut self, choice: &Choice) -> Result<Outcome> {

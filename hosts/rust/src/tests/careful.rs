@@ -1,16 +1,19 @@
 //! Tests the careful trainee, in the old town and on small routes.
 
 use super::helpers::{begin, in_time, length_of, light, places};
+use crate::game::{play, play_with};
+use crate::gathering::{gather, STRAGGLING};
+use crate::old_town;
+use crate::trainee::Trainee;
 use crate::watched::WatchedTour;
-use crate::{gather, old_town, play, play_with, walk_to, Trainee, STRAGGLING};
 use stet_tour::{Ground, Guest, Light, Stretch, Window};
 
 /// Has the careful trainee lead this many default guests to the end of the route.
 fn lead_carefully(route: &[Stretch], guests: usize) -> WatchedTour {
-    let end = length_of(route);
-    let mut tour = begin(route, &vec![Guest::with_defaults(); guests]);
+    let (route, end) = (route.to_vec(), length_of(route));
+    let mut tour = begin(&route, &vec![Guest::with_defaults(); guests]);
     in_time(move || {
-        walk_to(&mut tour, end, Trainee::Careful).unwrap();
+        Trainee::Careful.walk_to(&mut tour, &route, end).unwrap();
         tour
     })
 }
@@ -79,8 +82,11 @@ fn the_careful_trainee_only_leaves_a_straggler_once_the_group_has_closed_up() {
         guests[1].temptations = [("books".to_string(), 90)].into();
         let mut tour = begin(&[street.clone()], &guests);
         for from in (0..4900).step_by(100) {
+            let route = [street.clone()];
             tour = in_time(move || {
-                walk_to(&mut tour, from + 100, Trainee::Careful).unwrap();
+                Trainee::Careful
+                    .walk_to(&mut tour, &route, from + 100)
+                    .unwrap();
                 tour
             });
 
@@ -128,7 +134,7 @@ fn the_careful_trainee_brings_a_slow_guest_over_a_crossing_with_nobody_left_in_t
             guests[11].pace = 60;
             let mut tour = begin(&route, &guests);
             let tour = in_time(move || {
-                walk_to(&mut tour, 8500, Trainee::Careful).unwrap();
+                Trainee::Careful.walk_to(&mut tour, &route, 8500).unwrap();
                 gather(&mut tour, 0).unwrap();
                 tour
             });
@@ -161,7 +167,7 @@ fn the_careful_trainee_loses_a_guest_in_a_crowd_rather_than_wait_in_the_road() {
         guests[1].pace = 60;
         let mut tour = begin(&route, &guests);
         let tour = in_time(move || {
-            walk_to(&mut tour, 8500, Trainee::Careful).unwrap();
+            Trainee::Careful.walk_to(&mut tour, &route, 8500).unwrap();
             gather(&mut tour, 0).unwrap();
             tour
         });

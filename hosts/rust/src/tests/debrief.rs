@@ -1,7 +1,11 @@
 //! Tests what the debrief says.
 
 use super::helpers::{begin, light};
-use crate::{describe_turn, fetching, play, road_warnings, walk_to, Trainee};
+use crate::debrief::{describe_turn, road_warnings};
+use crate::fetching::fetch_missing;
+use crate::game::play;
+use crate::old_town;
+use crate::trainee::Trainee;
 use stet_tour::{Choice, Ground, Guest, Stretch, Tour};
 
 #[test]
@@ -16,12 +20,13 @@ fn the_debrief_names_each_guest_who_was_ever_in_the_road_with_the_first_time() {
     let names = ["Ada", "Bruno", "Chiyo", "Dev", "Elke"];
 
     // The guide stands through two red lights. Ada is still walking when the first one begins.
-    let mut tour = begin(&[street.clone(), road, street], &guests);
-    walk_to(&mut tour, 2100, Trainee::Hasty).unwrap();
+    let route = [street.clone(), road, street];
+    let mut tour = begin(&route, &guests);
+    Trainee::Hasty.walk_to(&mut tour, &route, 2100).unwrap();
     while tour.scene().unwrap().time < 100 {
         tour.step(&Choice::Wait).unwrap();
     }
-    walk_to(&mut tour, 3000, Trainee::Hasty).unwrap();
+    Trainee::Hasty.walk_to(&mut tour, &route, 3000).unwrap();
 
     assert_eq!(tour.in_the_road().unwrap(), []);
     assert_eq!(
@@ -40,7 +45,7 @@ fn the_debrief_says_when_a_lost_guest_got_back() {
     let left = "Elke took a wrong turn after Needle Lane, at 5:06";
     assert_eq!(line(&tour), left);
 
-    fetching::fetch_missing(&mut tour).unwrap();
+    fetch_missing(&mut tour, &old_town::route()).unwrap();
     assert_eq!(line(&tour), format!("{left}, and got back at 6:18"));
     assert_eq!(tour.head_count().unwrap().len(), 8);
 }

@@ -2,8 +2,9 @@
 
 use super::helpers::{begin, in_time, length_of};
 use crate::fetching::fetch_missing;
+use crate::game::play;
+use crate::trainee::Trainee;
 use crate::watched::WatchedTour;
-use crate::{play, walk_to, Trainee};
 use stet_tour::{Choice, Ground, Guest, Light, Stretch};
 
 #[test]
@@ -46,10 +47,10 @@ fn fork(ground: Ground, sight: i64) -> Vec<Stretch> {
 
 /// Hurries to the end of the route, dawdles there and then fetches whoever is missing.
 fn hurry_and_fetch(route: &[Stretch], guests: &[Guest], dawdle: usize) -> WatchedTour {
-    let end = length_of(route);
-    let mut tour = begin(route, guests);
+    let (route, end) = (route.to_vec(), length_of(route));
+    let mut tour = begin(&route, guests);
     in_time(move || {
-        walk_to(&mut tour, end, Trainee::Fetching).unwrap();
+        Trainee::Fetching.walk_to(&mut tour, &route, end).unwrap();
         for _ in 0..dawdle {
             tour.step(&Choice::Wait).unwrap();
         }
@@ -58,7 +59,7 @@ fn hurry_and_fetch(route: &[Stretch], guests: &[Guest], dawdle: usize) -> Watche
             tour.scene().unwrap().guests.len()
         );
 
-        fetch_missing(&mut tour).unwrap();
+        fetch_missing(&mut tour, &route).unwrap();
         assert_eq!(tour.scene().unwrap().guide, end);
         tour
     })

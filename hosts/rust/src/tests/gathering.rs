@@ -1,8 +1,9 @@
 //! Tests that gathering the group always ends, and never too soon.
 
 use super::helpers::{begin, in_time, light, places};
+use crate::gathering::gather;
+use crate::trainee::Trainee;
 use crate::watched::WatchedTour;
-use crate::{gather, walk_to, Trainee};
 use stet_tour::{Choice, Ground, Guest, Light, Stretch};
 
 /// Leads twelve guests to `place` on a road that's crossed in two halves, and gathers them.
@@ -15,7 +16,7 @@ fn gather_on_divided_road(first: Light, second: Light, place: i64) -> WatchedTou
     let street = Stretch::with_defaults(1000);
     let route = [street.clone(), half(first, 2), half(second, 1), street];
     let mut tour = begin(&route, &vec![Guest::with_defaults(); 12]);
-    walk_to(&mut tour, place, Trainee::Hasty).unwrap();
+    Trainee::Hasty.walk_to(&mut tour, &route, place).unwrap();
 
     in_time(move || {
         gather(&mut tour, 0).unwrap();

@@ -1,6 +1,7 @@
 //! Tests the hasty trainee in the old town.
 
-use crate::{play, Trainee};
+use crate::game::play;
+use crate::trainee::Trainee;
 
 #[test]
 fn the_hasty_trainee_talks_across_the_street_and_loses_the_book_lover() {

@@ -4,7 +4,8 @@
 
 use super::helpers::{begin, in_time, length_of};
 use crate::fetching::fetch_missing;
-use crate::{gather, walk_to, Trainee, STRAGGLING};
+use crate::gathering::{gather, STRAGGLING};
+use crate::trainee::Trainee;
 use stet_tour::{Choice, Ground, Guest, Light, Scene, Stretch, Window};
 
 struct Rng(u64);
@@ -80,10 +81,11 @@ impl Town {
     /// Has the trainee lead the group to the end, and returns each choice with the scene before it.
     fn lead(&self, trainee: Trainee) -> Vec<(Scene, Choice)> {
         let (mut tour, end) = (begin(&self.route, &self.guests), self.end());
+        let route = self.route.clone();
         let tour = in_time(move || {
-            walk_to(&mut tour, end, trainee).unwrap();
+            trainee.walk_to(&mut tour, &route, end).unwrap();
             if trainee == Trainee::Fetching {
-                fetch_missing(&mut tour).unwrap();
+                fetch_missing(&mut tour, &route).unwrap();
             }
             tour
         });
