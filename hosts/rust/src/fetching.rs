@@ -2,8 +2,8 @@
 
 use crate::gathering::{gather, STRAGGLING};
 use crate::leading::lead_to;
+use crate::playable::Playable;
 use crate::trainee::HASTY_PACE;
-use crate::watched::WatchedTour;
 use crate::Result;
 use stet_tour::{Activity, Choice, Outcome, Stretch};
 
@@ -13,7 +13,7 @@ const TOP_OF_VOICE: i64 = 90;
 /// Counts heads, fetches anyone who's missing and returns to the same place. Some guests can't be
 /// brought into sight, such as the tail of a long queue, so there are at most two trips. The second
 /// keeps the group closed up, in case the first lost someone on the way back.
-pub fn fetch_missing(tour: &mut WatchedTour, route: &[Stretch]) -> Result<()> {
+pub fn fetch_missing(tour: &mut impl Playable, route: &[Stretch]) -> Result<()> {
     for allowed in [STRAGGLING, 0] {
         let (scene, seen) = (tour.scene()?, tour.head_count()?);
         let everyone = 0..scene.guests.len();
@@ -30,7 +30,7 @@ pub fn fetch_missing(tour: &mut WatchedTour, route: &[Stretch]) -> Result<()> {
 }
 
 /// Walks back to each of these guests, and calls on reaching one who's lost or browsing.
-fn go_back_for(tour: &mut WatchedTour, mut missing: Vec<usize>) -> Result<()> {
+fn go_back_for(tour: &mut impl Playable, mut missing: Vec<usize>) -> Result<()> {
     loop {
         let scene = tour.scene()?;
         let is_reached = |guest: usize| scene.guests[guest].place >= scene.guide;
@@ -57,7 +57,7 @@ fn go_back_for(tour: &mut WatchedTour, mut missing: Vec<usize>) -> Result<()> {
 }
 
 /// Calls once, and waits for as long as anyone is walking up a side street.
-fn call_out(tour: &mut WatchedTour) -> Result<()> {
+fn call_out(tour: &mut impl Playable) -> Result<()> {
     let mut choice = Choice::Call(TOP_OF_VOICE);
     loop {
         let before = tour.scene()?.guests;

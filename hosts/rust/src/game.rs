@@ -1,6 +1,7 @@
 //! The game's loop: a trainee walks to each of the old town's stops, and tells its story.
 
 use crate::gathering::gather;
+use crate::playable::Playable;
 use crate::trainee::Trainee;
 use crate::watched::WatchedTour;
 use crate::{debrief, old_town, Result};

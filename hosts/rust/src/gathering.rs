@@ -1,6 +1,6 @@
 //! Waiting for the group to catch up.
 
-use crate::watched::WatchedTour;
+use crate::playable::Playable;
 use crate::Result;
 use stet_tour::{Activity, Choice, Figure};
 
@@ -11,7 +11,7 @@ pub const STRAGGLING: usize = 1000;
 /// closer, since the tail of a large group may never be that near. A guest at a curb is only
 /// `Standing` while its light is green, so it's enough that each has been standing at some time
 /// since anyone last stirred.
-pub fn gather(tour: &mut WatchedTour, allowed: usize) -> Result<()> {
+pub fn gather(tour: &mut impl Playable, allowed: usize) -> Result<()> {
     let mut before = tour.scene()?.guests;
     let mut settled = vec![false; before.len()];
     while settled.contains(&false) && !tour.stragglers(allowed)?.is_empty() {

@@ -1,13 +1,13 @@
 //! Two ways to walk on to a place: without looking back, or waiting for stragglers.
 
 use crate::gathering::gather;
+use crate::playable::Playable;
 use crate::room::has_room_to_wait;
-use crate::watched::WatchedTour;
 use crate::Result;
 use stet_tour::{Choice, Outcome, Stretch};
 
 /// Walks on to `place`, and only waits for lights.
-pub fn stride_to(tour: &mut WatchedTour, place: i64, pace: i64) -> Result<()> {
+pub fn stride_to(tour: &mut impl Playable, place: i64, pace: i64) -> Result<()> {
     loop {
         let left = place - tour.scene()?.guide;
         if left == 0 {
@@ -21,7 +21,7 @@ pub fn stride_to(tour: &mut WatchedTour, place: i64, pace: i64) -> Result<()> {
 /// behind. It doesn't wait where that would leave anyone standing on a crossing, even if walking on
 /// loses a guest.
 pub fn lead_to(
-    tour: &mut WatchedTour,
+    tour: &mut impl Playable,
     route: &[Stretch],
     place: i64,
     pace: i64,
@@ -42,7 +42,7 @@ pub fn lead_to(
 
 /// Walks for a second, as soon as the light allows. A trainee who gathered the group again between
 /// tries could miss every green.
-fn take_step(tour: &mut WatchedTour, pace: i64) -> Result<()> {
+fn take_step(tour: &mut impl Playable, pace: i64) -> Result<()> {
     while tour.step(&Choice::Walk(pace))? == Outcome::HeldAtLight {}
     Ok(())
 }

@@ -7,6 +7,7 @@ mod game;
 mod gathering;
 mod leading;
 mod old_town;
+mod playable;
 mod room;
 #[cfg(test)]
 mod tests;

@@ -3,7 +3,7 @@
 use crate::fetching::fetch_missing;
 use crate::gathering::{gather, STRAGGLING};
 use crate::leading::{lead_to, stride_to};
-use crate::watched::WatchedTour;
+use crate::playable::Playable;
 use crate::Result;
 use stet_tour::Stretch;
 
@@ -23,7 +23,7 @@ pub enum Trainee {
 
 impl Trainee {
     /// Takes the group on to `place`.
-    pub fn walk_to(self, tour: &mut WatchedTour, route: &[Stretch], place: i64) -> Result<()> {
+    pub fn walk_to(self, tour: &mut impl Playable, route: &[Stretch], place: i64) -> Result<()> {
         match self {
             Trainee::Hasty | Trainee::Fetching => stride_to(tour, place, HASTY_PACE),
             Trainee::Careful => lead_to(tour, route, place, CAREFUL_PACE, STRAGGLING),
@@ -31,7 +31,7 @@ impl Trainee {
     }
 
     /// Does whatever this trainee does between reaching a stop and beginning its story.
-    pub fn get_ready(self, tour: &mut WatchedTour, route: &[Stretch]) -> Result<()> {
+    pub fn get_ready(self, tour: &mut impl Playable, route: &[Stretch]) -> Result<()> {
         match self {
             Trainee::Hasty => Ok(()),
             Trainee::Careful => gather(tour, 0),

@@ -76,13 +76,14 @@ fn the_careful_trainee_only_leaves_a_straggler_once_the_group_has_closed_up() {
         }],
         ..Stretch::with_defaults(5000)
     };
+    let route = [street];
     for size in [2, 37, 60] {
         let mut guests = vec![Guest::with_defaults(); size];
         guests[0].pace = 20;
         guests[1].temptations = [("books".to_string(), 90)].into();
-        let mut tour = begin(&[street.clone()], &guests);
+        let mut tour = begin(&route, &guests);
         for from in (0..4900).step_by(100) {
-            let route = [street.clone()];
+            let route = route.clone();
             tour = in_time(move || {
                 Trainee::Careful
                     .walk_to(&mut tour, &route, from + 100)

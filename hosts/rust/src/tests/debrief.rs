@@ -5,6 +5,7 @@ use crate::debrief::{describe_turn, road_warnings};
 use crate::fetching::fetch_missing;
 use crate::game::play;
 use crate::old_town;
+use crate::playable::Playable;
 use crate::trainee::Trainee;
 use stet_tour::{Choice, Ground, Guest, Stretch, Tour};
 

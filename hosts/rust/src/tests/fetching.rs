@@ -3,6 +3,7 @@
 use super::helpers::{begin, in_time, length_of};
 use crate::fetching::fetch_missing;
 use crate::game::play;
+use crate::playable::Playable;
 use crate::trainee::Trainee;
 use crate::watched::WatchedTour;
 use stet_tour::{Choice, Ground, Guest, Light, Stretch};

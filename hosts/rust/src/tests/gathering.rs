@@ -2,6 +2,7 @@
 
 use super::helpers::{begin, in_time, light, places};
 use crate::gathering::gather;
+use crate::playable::Playable;
 use crate::trainee::Trainee;
 use crate::watched::WatchedTour;
 use stet_tour::{Choice, Ground, Guest, Light, Stretch};

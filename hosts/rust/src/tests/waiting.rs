@@ -5,8 +5,12 @@
 use super::helpers::{begin, in_time, length_of};
 use crate::fetching::fetch_missing;
 use crate::gathering::{gather, STRAGGLING};
+use crate::playable::Playable;
 use crate::trainee::Trainee;
-use stet_tour::{Choice, Ground, Guest, Light, Scene, Stretch, Window};
+use crate::watched::WatchedTour;
+use crate::Result;
+use std::ops::Deref;
+use stet_tour::{Choice, Ground, Guest, Light, Outcome, Scene, Stretch, Tour, Window};
 
 struct Rng(u64);
 
@@ -17,6 +21,27 @@ impl Rng {
             .wrapping_mul(6_364_136_223_846_793_005)
             .wrapping_add(1);
         (self.0 >> 33) as i64 % limit
+    }
+}
+
+/// A tour that keeps each choice, with the scene before it.
+struct RecordedTour {
+    tour: WatchedTour,
+    history: Vec<(Scene, Choice)>,
+}
+
+impl Playable for RecordedTour {
+    fn step(&mut self, choice: &Choice) -> Result<Outcome> {
+        self.history.push((self.tour.scene()?, choice.clone()));
+        self.tour.step(choice)
+    }
+}
+
+impl Deref for RecordedTour {
+    type Target = Tour;
+
+    fn deref(&self) -> &Tour {
+        &self.tour
     }
 }
 
@@ -80,8 +105,11 @@ impl Town {
 
     /// Has the trainee lead the group to the end, and returns each choice with the scene before it.
     fn lead(&self, trainee: Trainee) -> Vec<(Scene, Choice)> {
-        let (mut tour, end) = (begin(&self.route, &self.guests), self.end());
-        let route = self.route.clone();
+        let mut tour = RecordedTour {
+            tour: begin(&self.route, &self.guests),
+            history: Vec::new(),
+        };
+        let (route, end) = (self.route.clone(), self.end());
         let tour = in_time(move || {
             trainee.walk_to(&mut tour, &route, end).unwrap();
             if trainee == Trainee::Fetching {
