@@ -1,6 +1,9 @@
 //! Checks that the game can read what everyone has heard in every frame. test/hosts.sh runs this in
 //! a release build.
 
+mod common;
+
+use common::three_hours_of_stories;
 use std::time::{Duration, Instant};
 use stet_tour::{Choice, Guest, Speech, Story, Stretch, Tour};
 
@@ -17,27 +20,7 @@ fn reading_time(tour: &Tour) -> Duration {
 #[test]
 #[cfg_attr(debug_assertions, ignore = "the limit is for a release build")]
 fn a_reading_after_three_hours_with_two_hundred_guests_takes_under_two_milliseconds() {
-    let route = vec![Stretch::with_defaults(1000); 500];
-    let stories = vec![
-        Story {
-            passages: vec![180]
-        };
-        30
-    ];
-    let mut tour = Tour::new(&route, &vec![Guest::with_defaults(); 200], &stories).unwrap();
-    for story in 0..30 {
-        let speak = Choice::Speak(Speech {
-            story,
-            passage: 0,
-            voice: 95,
-        });
-        for choice in [Choice::Walk(90), speak] {
-            for _ in 0..180 {
-                tour.step(&choice).unwrap();
-            }
-        }
-    }
-
+    let tour = three_hours_of_stories(Stretch::with_defaults(1000), 90, 95);
     let heard = tour.heard().unwrap();
     let seconds: i64 = heard.iter().flatten().map(|heard| heard.seconds).sum();
     assert_eq!(seconds, 1_075_110);
