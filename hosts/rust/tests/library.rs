@@ -17,6 +17,12 @@ fn the_guide_walks_to_the_end() {
 }
 
 #[test]
+fn the_readme_shows_the_example_as_it_is() {
+    let example = include_str!("../examples/first_tour.rs");
+    assert!(include_str!("../../../README.md").contains(example));
+}
+
+#[test]
 fn the_example_in_the_readme_gives_the_numbers_that_it_says() {
     let slow = Guest {
         pace: 70,
